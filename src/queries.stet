@@ -1,0 +1,22 @@
+// The requests that only read.
+import ./protocol { Query }
+import ./site { Chamber }
+import ./state { State }
+
+// Returns the reply.
+pub fn run(state: State, query: Query) -> Text {
+  match query {
+    :chambers => listing(state.site.chambers.map(chamber => describe_chamber(chamber)))
+  }
+}
+
+fn listing(lines: [Text]) -> Text {
+  var reply = "OK {lines.size}"
+  for line in lines { reply.add("\n{line}") }
+  reply
+}
+
+fn describe_chamber(chamber: Chamber) -> Text {
+  "{chamber.name} volume_ml={chamber.volume_ml} area_cm2={chamber.area_cm2} "
+    + "tube_m={chamber.tube_m} delay={chamber.delay()} limit={chamber.lid_limit_s}"
+}

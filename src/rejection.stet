@@ -1,0 +1,6 @@
+// Why a request was rejected. The client gets "ERR", the case's name and its message.
+
+pub table Rejection | message: Str {
+  unknown           | "there's no such command"
+  args              | "those aren't that command's arguments"
+}

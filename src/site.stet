@@ -1,0 +1,46 @@
+// The field site: its chambers, their tubes and the weather. None of it changes while the server
+// runs.
+
+pub type Name = Text where is_name(it), "must be 1 to 32 of a-z, 0-9 and -"
+
+fn is_name(text: Str) -> Bool {
+  1 <= text.size <= 32 and text.bytes.all(c => c is 'a'..='z' | '0'..='9' | '-')
+}
+
+pub type Milliliters = Int where 100 <= it <= 1_000_000
+pub type SquareCentimeters = Int where 10 <= it <= 10_000
+pub type TubeMeters = Int where 1 <= it <= 200
+pub type LidSeconds = Int where 1 <= it <= 3_600
+
+// The default sizes are those of a common chamber for a 20 cm collar.
+pub data Chamber {
+  name: Name,
+  tube_m: TubeMeters,
+  volume_ml: Milliliters = 4_000,
+  area_cm2: SquareCentimeters = 318,
+  lid_limit_s: LidSeconds = 300,
+}
+
+// The pump draws 1.5 liters a minute through tubes with a 4 mm bore.
+const meters_per_second = 2
+
+// The seconds of pumping that it takes to bring air from this chamber to the analyzer.
+pub fn Chamber.delay(self) -> Int { @tube_m.ceil_div(meters_per_second) }
+
+pub data Site { chambers: List<Chamber> }
+
+// Eight plots along a transect.
+pub fn demo() -> Site {
+  Site {
+    chambers: [
+      Chamber { name: "p1", tube_m: 10 },
+      Chamber { name: "p2", tube_m: 20 },
+      Chamber { name: "p3", tube_m: 30 },
+      Chamber { name: "p4", tube_m: 40 },
+      Chamber { name: "p5", tube_m: 50 },
+      Chamber { name: "p6", tube_m: 60 },
+      Chamber { name: "p7", tube_m: 80 },
+      Chamber { name: "p8", tube_m: 100 },
+    ],
+  }
+}
