@@ -1,4 +1,5 @@
 // These tests run the real main on a simulated network and clock.
+import tasks
 import server/scenarios { checkpoint, send_sigterm, write_bytes }
 
 with scenarios
@@ -44,5 +45,15 @@ test "a shutdown doesn't wait for an idle caller" {
     send_sigterm()
     expect since.exit_codes() == [0]
     expect checkpoint().at - since.at < 1000
+  })
+}
+
+test "when one caller closes the last valve as another starts the pump, one is refused" {
+  with_server(() => {
+    expect send("a", "PUMP OFF") == "OK"
+    replies =
+      simulate(only: [], () => tasks.map(["VALVE p1 CLOSE", "PUMP ON"], line => send(line, line)))
+    expect replies.count(reply => reply == "OK") == 1
+    expect not send("a", "STATUS").contains("valve=- pump=on")
   })
 }

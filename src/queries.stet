@@ -7,6 +7,7 @@ import ./state { State }
 pub fn run(state: State, query: Query) -> Text {
   match query {
     :chambers => listing(state.site.chambers.map(chamber => describe_chamber(chamber)))
+    :status => "OK {describe_status(state)}"
   }
 }
 
@@ -19,4 +20,11 @@ fn listing(lines: [Text]) -> Text {
 fn describe_chamber(chamber: Chamber) -> Text {
   "{chamber.name} volume_ml={chamber.volume_ml} area_cm2={chamber.area_cm2} "
     + "tube_m={chamber.tube_m} delay={chamber.delay()} limit={chamber.lid_limit_s}"
+}
+
+fn describe_status(state: State) -> Text {
+  manifold = state.manifold
+  valve = if manifold.open_valve is some(index) { state.site.chambers[index].name[..] } else { "-" }
+  pump = if manifold.is_pumping { "on" } else { "off" }
+  "valve={valve} pump={pump}"
 }

@@ -3,4 +3,7 @@
 pub table Rejection | message: Str {
   unknown           | "there's no such command"
   args              | "those aren't that command's arguments"
+  chamber           | "there's no such chamber"
+  pumping           | "stop the pump before closing the last valve"
+  sealed            | "open a valve before starting the pump"
 }

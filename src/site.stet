@@ -1,5 +1,6 @@
 // The field site: its chambers, their tubes and the weather. None of it changes while the server
 // runs.
+import ./rejection { Rejection }
 
 pub type Name = Text where is_name(it), "must be 1 to 32 of a-z, 0-9 and -"
 
@@ -28,6 +29,12 @@ const meters_per_second = 2
 pub fn Chamber.delay(self) -> Int { @tube_m.ceil_div(meters_per_second) }
 
 pub data Site { chambers: List<Chamber> }
+
+pub type ChamberIndex = Size  // A position in a site's chambers.
+
+pub fn Site.find(self, name: Str) -> ChamberIndex {
+  @chambers.find_where(chamber => chamber.name == name) else fail Rejection.chamber
+}
 
 // Eight plots along a transect.
 pub fn demo() -> Site {

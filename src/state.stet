@@ -1,11 +1,12 @@
 // The state that all connections share. A change runs on a draft, so one that fails or panics
 // leaves the state as it was.
 import shared_state { SharedState }
+import ./manifold { Manifold }
 import ./site { Site }
 
 pub shared port Shared = SharedState<State>
 
-pub type State { pub readonly site: Site }
+pub type State { pub readonly site: Site, pub manifold: Manifold = Manifold() }
 
 pub fn State.new(site: Site) -> State { State { site } }
 

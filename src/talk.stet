@@ -2,6 +2,7 @@
 import net
 import shared_state
 import server/listener
+import ./commands
 import ./protocol
 import ./queries
 import ./rejection { Rejection }
@@ -33,6 +34,8 @@ pub fn handle_connection(edit connection: listener.Connection) {
 fn respond(line: [u8]) -> Text {
   match protocol.parse(line) {
     :query(query) => shared_state.read(Shared, state => queries.run(state, query))
+    :command(command) =>
+      shared_state.change(Shared, (state, _) => commands.run(edit state, command))
   }
 }
 

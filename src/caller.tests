@@ -1,0 +1,39 @@
+// Helpers for tests that speak the protocol to a State, with no network.
+import ./commands
+import ./protocol
+import ./queries
+import ./site
+import ./state { State }
+
+pub fn demo_state() -> State { State(site.demo()) }
+
+// Handles a request as talk.stet does, but leaves the explanation out of a rejection.
+pub fn send(edit state: State, line: Str) -> Text {
+  var draft = copy state
+  reply = respond(edit draft, line) catch rejection { return "ERR {rejection.name}" }
+  state = draft
+  reply
+}
+
+fn respond(edit state: State, line: Str) -> Text {
+  match protocol.parse(line) {
+    :query(query) => queries.run(state, query)
+    :command(command) => commands.run(edit state, command)
+  }
+}
+
+// Sends requests that all have to succeed.
+pub fn send_all(edit state: State, lines: [Str]) {
+  for line in lines {
+    expect (line, send(edit state, line).first_bytes(2)) == (line, "OK")
+  }
+}
+
+// The value of a `key=value` word in a reply.
+pub fn field(reply: Str, key: Str) -> Text {
+  for word in reply.words() {
+    if word.strip_prefix("{key}=") is some(value) { return value }
+  }
+
+  panic("no {key} in {reply}")
+}
