@@ -5,7 +5,7 @@ import ./queries
 import ./site
 import ./state { State }
 
-pub fn demo_state() -> State { State(site.demo()) }
+pub fn demo_state() -> State { State(site.demo(), has_manual_clock: true) }
 
 // Handles a request as talk.stet does, but leaves the explanation out of a rejection.
 pub fn send(edit state: State, line: Str) -> Text {

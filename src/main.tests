@@ -1,12 +1,15 @@
 // These tests run the real main on a simulated network and clock.
 import tasks
-import server/scenarios { checkpoint, send_sigterm, write_bytes }
+import server/scenarios { checkpoint, move_clock, send_sigterm, wait, write_bytes }
+import ./caller { field }
 
 with scenarios
 
-fn with_server(scenario: fn()) {
-  scenarios.run(main, settings: ["--listen", "127.0.0.1:8090"], scenario)
+fn with_server_at(speed: Str, scenario: fn()) {
+  scenarios.run(main, settings: ["--listen", "127.0.0.1:8090", "--speed", speed], scenario)
 }
+
+fn with_server(scenario: fn()) { with_server_at("0", scenario) }
 
 // Sends a request on the named connection, which stays open, and returns the reply.
 fn send(connection: Str, request: Str) -> Text {
@@ -39,7 +42,7 @@ test "a line that's too long closes the connection" {
 }
 
 test "a shutdown doesn't wait for an idle caller" {
-  with_server(() => {
+  with_server_at("1", () => {
     expect send("a", "CHAMBERS").starts_with("OK")
     since = checkpoint()
     send_sigterm()
@@ -55,5 +58,28 @@ test "when one caller closes the last valve as another starts the pump, one is r
       simulate(only: [], () => tasks.map(["VALVE p1 CLOSE", "PUMP ON"], line => send(line, line)))
     expect replies.count(reply => reply == "OK") == 1
     expect not send("a", "STATUS").contains("valve=- pump=on")
+  })
+}
+
+test "at speed 0, only ADVANCE moves time" {
+  with_server(() => {
+    wait(1m)
+    expect send("a", "ADVANCE 90") == "OK 90"
+    for seconds in ["0", "86401", "-1", "1.5"] {
+      expect send("a", "ADVANCE {seconds}").starts_with("ERR bad ")
+    }
+
+    expect field(send("b", "STATUS"), "time") == "90"
+  })
+}
+
+test "at any other speed time runs by itself, and ignores ADVANCE and the date" {
+  speed = each(1, 60)
+  with_server_at("{speed}", () => {
+    move_clock(-1h)
+    wait(30.5s)
+    time = field(send("a", "STATUS"), "time").to_int() else panic("no time")
+    expect 30 * speed <= time < 31 * speed
+    expect send("a", "ADVANCE 1").starts_with("ERR clock ")
   })
 }

@@ -1,11 +1,18 @@
 // Parses a line into a request. README.md lists the commands.
 import ./rejection { Rejection }
 
+pub type AdvanceSeconds = Int where 1 <= it <= 86_400
+
 pub type Request = query(Query) | command(Command)
 
 pub type Query = chambers | status
 
-pub type Command = open_valve(chamber: Text) | close_valve(chamber: Text) | start_pump | stop_pump
+pub type Command =
+  | open_valve(chamber: Text)
+  | close_valve(chamber: Text)
+  | start_pump
+  | stop_pump
+  | advance(AdvanceSeconds)
 
 pub fn parse(line: [u8]) -> Request {
   text = line.utf8() else fail Rejection.unknown
@@ -16,9 +23,13 @@ pub fn parse(line: [u8]) -> Request {
     ["VALVE", chamber, "CLOSE"] => :command(:close_valve(chamber))
     ["PUMP", "ON"] => :command(:start_pump)
     ["PUMP", "OFF"] => :command(:stop_pump)
+    ["ADVANCE", seconds] =>
+      :command(:advance(AdvanceSeconds.of(parse_whole(seconds)) else fail Rejection.bad))
     [word, ..] if is_command(word) => fail Rejection.args
     else => fail Rejection.unknown
   }
 }
 
-fn is_command(word: Str) -> Bool { word is "CHAMBERS" | "STATUS" | "VALVE" | "PUMP" }
+fn is_command(word: Str) -> Bool { word is "CHAMBERS" | "STATUS" | "VALVE" | "PUMP" | "ADVANCE" }
+
+fn parse_whole(word: Str) -> Int { word.parse_digits(10) else fail Rejection.bad }

@@ -26,5 +26,5 @@ fn describe_status(state: State) -> Text {
   manifold = state.manifold
   valve = if manifold.open_valve is some(index) { state.site.chambers[index].name[..] } else { "-" }
   pump = if manifold.is_pumping { "on" } else { "off" }
-  "valve={valve} pump={pump}"
+  "time={state.now} valve={valve} pump={pump}"
 }

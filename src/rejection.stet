@@ -6,4 +6,6 @@ pub table Rejection | message: Str {
   chamber           | "there's no such chamber"
   pumping           | "stop the pump before closing the last valve"
   sealed            | "open a valve before starting the pump"
+  bad               | "a number is malformed or out of range"
+  clock             | "time runs by itself, unless the speed is 0"
 }

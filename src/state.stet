@@ -6,8 +6,15 @@ import ./site { Site }
 
 pub shared port Shared = SharedState<State>
 
-pub type State { pub readonly site: Site, pub manifold: Manifold = Manifold() }
+pub type State {
+  pub readonly site: Site,
+  pub readonly has_manual_clock: Bool,
+  pub readonly now: Int = 0,  // Seconds since the instrument started.
+  pub manifold: Manifold = Manifold(),
+}
 
-pub fn State.new(site: Site) -> State { State { site } }
+pub fn State.new(site: Site, has_manual_clock: Bool) -> State { State { site, has_manual_clock } }
 
 pub fn share(state: State) -> SharedState<State> { shared_state.new(state) }
+
+pub fn State.advance(edit self, seconds: Int) { @now += seconds }
