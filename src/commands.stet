@@ -11,10 +11,16 @@ pub fn run(edit state: State, command: Command) -> Text {
     :close_valve(name) => state.manifold.close(state.site.find(name))
     :start_pump => state.manifold.start_pump()
     :stop_pump => state.manifold.stop_pump()
+    :open_lid(name) => state.sampler.open_lid(state.site.find(name))
+    :shut_lid(name, seconds) => {
+      index = state.site.find(name)
+      id = state.sampler.shut_lid(index, seconds else state.site.chambers[index].lid_limit_s)
+      return "OK {id}"
+    }
     :advance(seconds) => {
       if not state.has_manual_clock { fail Rejection.clock }
       state.advance(seconds)
-      return "OK {state.now}"
+      return "OK {state.sampler.now}"
     }
   }
 

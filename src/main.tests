@@ -1,6 +1,6 @@
 // These tests run the real main on a simulated network and clock.
 import tasks
-import server/scenarios { checkpoint, move_clock, send_sigterm, wait, write_bytes }
+import server/scenarios { checkpoint, close, move_clock, send_sigterm, wait, write_bytes }
 import ./caller { field }
 
 with scenarios
@@ -20,7 +20,7 @@ test "the chambers are listed with their delays" {
   with_server(() => {
     lines = send("a", "CHAMBERS").lines()
     expect lines[0] == "OK 8"
-    expect lines[8] == "p8 volume_ml=4000 area_cm2=318 tube_m=100 delay=50 limit=300"
+    expect lines[8] == "p8 lid=open volume_ml=4000 area_cm2=318 tube_m=100 delay=50 limit=300"
   })
 }
 
@@ -81,5 +81,23 @@ test "at any other speed time runs by itself, and ignores ADVANCE and the date" 
     time = field(send("a", "STATUS"), "time").to_int() else panic("no time")
     expect 30 * speed <= time < 31 * speed
     expect send("a", "ADVANCE 1").starts_with("ERR clock ")
+  })
+}
+
+test "a lid opens at its limit after its caller has gone" {
+  with_server_at("10", () => {
+    expect send("a", "LID p1 CLOSE") == "OK 1"
+    close("a")
+    wait(29s)
+    expect send("b", "CHAMBERS").contains("p1 lid=shut")
+    wait(1s)
+    expect send("b", "CHAMBERS").contains("p1 lid=airing")
+  })
+}
+
+test "when several callers shut one lid at once, there's one closure" {
+  with_server(() => {
+    replies = simulate(only: [], () => tasks.map_index(3, i => send("caller-{i}", "LID p1 CLOSE")))
+    expect replies.filter(reply => not reply.starts_with("ERR shut ")) == ["OK 1"]
   })
 }

@@ -1,12 +1,13 @@
 // The requests that only read.
 import ./protocol { Query }
-import ./site { Chamber }
+import ./sampler { Station }
 import ./state { State }
 
 // Returns the reply.
 pub fn run(state: State, query: Query) -> Text {
   match query {
-    :chambers => listing(state.site.chambers.map(chamber => describe_chamber(chamber)))
+    :chambers =>
+      listing(state.sampler.stations.map(station => describe_station(station, state.sampler.now)))
     :status => "OK {describe_status(state)}"
   }
 }
@@ -17,8 +18,17 @@ fn listing(lines: [Text]) -> Text {
   reply
 }
 
-fn describe_chamber(chamber: Chamber) -> Text {
-  "{chamber.name} volume_ml={chamber.volume_ml} area_cm2={chamber.area_cm2} "
+fn describe_station(station: Station, now: Int) -> Text {
+  chamber = station.chamber
+  lid = if station.is_shut(now) {
+    "shut"
+  } else if station.is_ready(now) {
+    "open"
+  } else {
+    "airing"
+  }
+
+  "{chamber.name} lid={lid} volume_ml={chamber.volume_ml} area_cm2={chamber.area_cm2} "
     + "tube_m={chamber.tube_m} delay={chamber.delay()} limit={chamber.lid_limit_s}"
 }
 
@@ -26,5 +36,5 @@ fn describe_status(state: State) -> Text {
   manifold = state.manifold
   valve = if manifold.open_valve is some(index) { state.site.chambers[index].name[..] } else { "-" }
   pump = if manifold.is_pumping { "on" } else { "off" }
-  "time={state.now} valve={valve} pump={pump}"
+  "time={state.sampler.now} valve={valve} pump={pump}"
 }

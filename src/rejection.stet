@@ -8,4 +8,7 @@ pub table Rejection | message: Str {
   sealed            | "open a valve before starting the pump"
   bad               | "a number is malformed or out of range"
   clock             | "time runs by itself, unless the speed is 0"
+  limit             | "that's longer than the lid's limit"
+  shut              | "the lid is already shut"
+  airing            | "the chamber is still airing after its last closure"
 }

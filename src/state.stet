@@ -2,6 +2,7 @@
 // leaves the state as it was.
 import shared_state { SharedState }
 import ./manifold { Manifold }
+import ./sampler { Sampler }
 import ./site { Site }
 
 pub shared port Shared = SharedState<State>
@@ -9,12 +10,16 @@ pub shared port Shared = SharedState<State>
 pub type State {
   pub readonly site: Site,
   pub readonly has_manual_clock: Bool,
-  pub readonly now: Int = 0,  // Seconds since the instrument started.
   pub manifold: Manifold = Manifold(),
+  pub sampler: Sampler,
 }
 
-pub fn State.new(site: Site, has_manual_clock: Bool) -> State { State { site, has_manual_clock } }
+pub fn State.new(site: Site, has_manual_clock: Bool) -> State {
+  State { site, has_manual_clock, sampler: Sampler(site) }
+}
 
 pub fn share(state: State) -> SharedState<State> { shared_state.new(state) }
 
-pub fn State.advance(edit self, seconds: Int) { @now += seconds }
+pub fn State.advance(edit self, seconds: Int) {
+  for _ in 0..seconds { @sampler.tick() }
+}
