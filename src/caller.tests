@@ -37,3 +37,7 @@ pub fn field(reply: Str, key: Str) -> Text {
 
   panic("no {key} in {reply}")
 }
+
+pub fn number(reply: Str, key: Str) -> F64 {
+  field(reply, key).to_float() else panic("{key} isn't a number in {reply}")
+}

@@ -17,6 +17,9 @@ pub fn run(edit state: State, command: Command) -> Text {
       id = state.sampler.shut_lid(index, seconds else state.site.chambers[index].lid_limit_s)
       return "OK {id}"
     }
+    :set_flux(name, flux) => state.air.plots[state.site.find(name)].flux = flux
+    :set_leak(name, leak) => state.air.plots[state.site.find(name)].leak = leak
+    :set_wind(name, wind) => state.air.plots[state.site.find(name)].wind = wind
     :advance(seconds) => {
       if not state.has_manual_clock { fail Rejection.clock }
       state.advance(seconds)

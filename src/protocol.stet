@@ -1,4 +1,5 @@
 // Parses a line into a request. README.md lists the commands.
+import ./air { Flux, Leak, Wind }
 import ./rejection { Rejection }
 import ./site { LidSeconds }
 
@@ -6,7 +7,7 @@ pub type AdvanceSeconds = Int where 1 <= it <= 86_400
 
 pub type Request = query(Query) | command(Command)
 
-pub type Query = chambers | status
+pub type Query = chambers | status | plot(chamber: Text)
 
 pub type Command =
   | open_valve(chamber: Text)
@@ -15,6 +16,9 @@ pub type Command =
   | stop_pump
   | open_lid(chamber: Text)
   | shut_lid(chamber: Text, seconds: LidSeconds?)
+  | set_flux(chamber: Text, flux: Flux)
+  | set_leak(chamber: Text, leak: Leak)
+  | set_wind(chamber: Text, wind: Wind)
   | advance(AdvanceSeconds)
 
 pub fn parse(line: [u8]) -> Request {
@@ -29,19 +33,27 @@ pub fn parse(line: [u8]) -> Request {
     ["LID", chamber, "OPEN"] => :command(:open_lid(chamber))
     ["LID", chamber, "CLOSE"] => :command(:shut_lid(chamber, none))
     ["LID", chamber, "CLOSE", seconds] => :command(:shut_lid(chamber, parse_lid_seconds(seconds)))
-    ["ADVANCE", seconds] =>
-      :command(:advance(AdvanceSeconds.of(parse_whole(seconds)) else fail Rejection.bad))
+    ["PLOT", chamber] => :query(:plot(chamber))
+    ["PLOT", chamber, "FLUX", flux] =>
+      :command(:set_flux(chamber, in_range(Flux.of(parse_float(flux)))))
+    ["PLOT", chamber, "LEAK", leak] =>
+      :command(:set_leak(chamber, in_range(Leak.of(parse_float(leak)))))
+    ["PLOT", chamber, "WIND", wind] =>
+      :command(:set_wind(chamber, in_range(Wind.of(parse_float(wind)))))
+    ["ADVANCE", seconds] => :command(:advance(in_range(AdvanceSeconds.of(parse_whole(seconds)))))
     [word, ..] if is_command(word) => fail Rejection.args
     else => fail Rejection.unknown
   }
 }
 
 fn is_command(word: Str) -> Bool {
-  word is "CHAMBERS" | "STATUS" | "VALVE" | "PUMP" | "LID" | "ADVANCE"
+  word is "CHAMBERS" | "STATUS" | "VALVE" | "PUMP" | "LID" | "PLOT" | "ADVANCE"
 }
 
 fn parse_whole(word: Str) -> Int { word.parse_digits(10) else fail Rejection.bad }
 
-fn parse_lid_seconds(word: Str) -> LidSeconds {
-  LidSeconds.of(parse_whole(word)) else fail Rejection.bad
-}
+fn parse_lid_seconds(word: Str) -> LidSeconds { in_range(LidSeconds.of(parse_whole(word))) }
+
+fn parse_float(word: Str) -> F64 { word.to_float() else fail Rejection.bad }
+
+fn in_range<T>(take number: T?) -> T { number else fail Rejection.bad }

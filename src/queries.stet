@@ -1,4 +1,5 @@
 // The requests that only read.
+import ./air { Plot }
 import ./protocol { Query }
 import ./sampler { Station }
 import ./state { State }
@@ -9,6 +10,7 @@ pub fn run(state: State, query: Query) -> Text {
     :chambers =>
       listing(state.sampler.stations.map(station => describe_station(station, state.sampler.now)))
     :status => "OK {describe_status(state)}"
+    :plot(name) => "OK {describe_plot(state.air.plots[state.site.find(name)])}"
   }
 }
 
@@ -36,5 +38,11 @@ fn describe_status(state: State) -> Text {
   manifold = state.manifold
   valve = if manifold.open_valve is some(index) { state.site.chambers[index].name[..] } else { "-" }
   pump = if manifold.is_pumping { "on" } else { "off" }
-  "time={state.sampler.now} valve={valve} pump={pump}"
+  "time={state.sampler.now} valve={valve} pump={pump} ppm={format_ppm(state.air.reading_ppb)}"
 }
+
+fn describe_plot(plot: Plot) -> Text {
+  "flux={plot.flux} leak={plot.leak} wind={plot.wind} ppm={plot.ppm.to_fixed(3)}"
+}
+
+fn format_ppm(ppb: Int) -> Text { (F64(ppb) / 1_000.0).to_fixed(3) }

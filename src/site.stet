@@ -28,7 +28,23 @@ const meters_per_second = 2
 // The seconds of pumping that it takes to bring air from this chamber to the analyzer.
 pub fn Chamber.delay(self) -> Int { @tube_m.ceil_div(meters_per_second) }
 
-pub data Site { chambers: List<Chamber> }
+pub type Celsius = F64 where -50.0 <= it <= 60.0
+pub type Kilopascals = F64 where 50.0 <= it <= 110.0
+
+pub data Site {
+  chambers: List<Chamber>,
+  temperature_c: Celsius = 20.0,
+  pressure_kpa: Kilopascals = 101.325,
+}
+
+const gas_constant = 8.314462618  // J/(mol K)
+
+// How many ppm a second a flux of 1 µmol/m²/s adds to this chamber, by the ideal gas law.
+pub fn Site.rise_per_flux(self, chamber: Chamber) -> F64 {
+  liters = F64(chamber.volume_ml) / 1_000.0
+  moles = @pressure_kpa * liters / (gas_constant * (@temperature_c + 273.15))
+  F64(chamber.area_cm2) / 10_000.0 / moles
+}
 
 pub type ChamberIndex = Size  // A position in a site's chambers.
 

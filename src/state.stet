@@ -1,6 +1,7 @@
 // The state that all connections share. A change runs on a draft, so one that fails or panics
 // leaves the state as it was.
 import shared_state { SharedState }
+import ./air { Air }
 import ./manifold { Manifold }
 import ./sampler { Sampler }
 import ./site { Site }
@@ -12,14 +13,22 @@ pub type State {
   pub readonly has_manual_clock: Bool,
   pub manifold: Manifold = Manifold(),
   pub sampler: Sampler,
+  pub air: Air,
 }
 
 pub fn State.new(site: Site, has_manual_clock: Bool) -> State {
-  State { site, has_manual_clock, sampler: Sampler(site) }
+  State { site, has_manual_clock, sampler: Sampler(site), air: Air(site) }
 }
 
 pub fn share(state: State) -> SharedState<State> { shared_state.new(state) }
 
 pub fn State.advance(edit self, seconds: Int) {
-  for _ in 0..seconds { @sampler.tick() }
+  for _ in 0..seconds { @tick() }
+}
+
+// Plays one second.
+fn State.tick(edit self) {
+  feeder = @manifold.feeder()
+  @air.tick(feeder, index => @sampler.stations[index].is_shut(@sampler.now))
+  @sampler.tick()
 }

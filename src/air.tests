@@ -1,0 +1,75 @@
+import ./caller { demo_state, number, send, send_all }
+import ./site { Chamber, TubeMeters }
+
+// Two chambers whose soil is still, and whose tubes have the same length.
+fn still_air(tube_m: TubeMeters) -> Air {
+  var air = Air(Site { chambers: [Chamber { name: "a", tube_m }, Chamber { name: "b", tube_m }] })
+  for edit plot in air.plots { plot.flux = 0.0 }
+  air
+}
+
+fn Air.run(edit self, feeder: ChamberIndex?, seconds: Int) {
+  for _ in 0..seconds { @tick(feeder, _ => true) }
+}
+
+test "a shut chamber rises as the gas law says" {
+  // 4 L at 20 °C and 101.325 kPa is 0.1663 mol, and 3 µmol/m²/s on 318 cm² is 0.0954 µmol/s.
+  var air = still_air(10)
+  air.plots[0].flux = 3.0
+  air.run(none, 10)
+  expect air.plots[0].ppm.is_near(420.0 + 10.0 * 0.0954 / 0.1663, 0.02)
+}
+
+test "a puff reaches the analyzer after its tube's delay, spread out but all there" {
+  var air = still_air(60)
+  air.plots[0].ppm += 1_000.0
+  air.run(0, 1)
+  puff = air.plots[0].ppm - outdoor_ppm  // The soil has taken a little back.
+  air.plots[0].ppm = outdoor_ppm
+
+  var excess = List<F64>()
+  for _ in 0..100 {
+    excess.push(air.analyzer_ppm - outdoor_ppm)
+    air.run(0, 1)
+  }
+
+  expect excess[..25].all(ppm => ppm < 0.1)
+  expect 100.0 < excess[30] < 333.0
+  expect excess.sum().is_near(puff, 0.01)
+  mean_arrival = List.filled_by(100, second => F64(second) * excess[second]).sum() / puff
+  expect mean_arrival.is_near(F64(30 + analyzer_lag), 0.05)
+}
+
+test "a tube keeps its old air until it's pumped again" {
+  var air = still_air(60)
+  air.plots[0].ppm = 900.0
+  air.run(0, 60)
+  air.plots[0].ppm = outdoor_ppm
+  air.run(1, 100)
+  expect air.analyzer_ppm.is_near(outdoor_ppm, 0.01)
+  air.run(0, 20)
+  expect air.analyzer_ppm > 880.0
+}
+
+test "uptake never takes a chamber below zero" {
+  var air = still_air(10)
+  air.plots[0].flux = -100.0
+  air.run(0, 300)
+  expect air.plots[0].ppm == 0.0
+}
+
+test "a caller sets a plot's conditions, and sees the analyzer follow its lid" {
+  var state = demo_state()
+  send_all(edit state, ["PLOT p1 FLUX 10", "PLOT p1 LEAK 0.5", "PLOT p1 WIND 0.1"])
+  expect send(edit state, "PLOT p1") == "OK flux=10 leak=0.5 wind=0.1 ppm=420.000"
+  send_all(edit state, ["LID p1 CLOSE 100", "ADVANCE 100"])
+  expect 580.0 < number(send(edit state, "STATUS"), "ppm") < 600.0
+  send_all(edit state, ["ADVANCE 60"])
+  expect 428.0 < number(send(edit state, "STATUS"), "ppm") < 431.0
+}
+
+test "a plot's conditions have to be in range" {
+  var state = demo_state()
+  setting = each("FLUX nan", "FLUX inf", "FLUX 100.1", "FLUX x", "LEAK -1", "WIND 1e9")
+  expect send(edit state, "PLOT p1 {setting}") == "ERR bad"
+}
