@@ -1,4 +1,5 @@
 import ./caller { demo_state, number, send, send_all }
+import ./feed
 import ./site { Chamber, TubeMeters }
 
 // Two chambers whose soil is still, and whose tubes have the same length.
@@ -72,4 +73,15 @@ test "a plot's conditions have to be in range" {
   var state = demo_state()
   setting = each("FLUX nan", "FLUX inf", "FLUX 100.1", "FLUX x", "LEAK -1", "WIND 1e9")
   expect send(edit state, "PLOT p1 {setting}") == "ERR bad"
+}
+
+// The sampler's proofs are about the clearing time. This shows that the time is long enough.
+test "for every tube, under a thousandth of the old air is left after the clearing time" {
+  for tube_m in 1..=200 {
+    var air = still_air(tube_m)
+    air.analyzer_ppm += 1_000.0
+    for edit parcel in air.plots[0].tube { parcel += 1_000.0 }
+    air.run(0, feed.clearing_seconds(Chamber { name: "a", tube_m }))
+    expect air.analyzer_ppm - outdoor_ppm < 1.0
+  }
 }

@@ -38,7 +38,13 @@ fn describe_status(state: State) -> Text {
   manifold = state.manifold
   valve = if manifold.open_valve is some(index) { state.site.chambers[index].name[..] } else { "-" }
   pump = if manifold.is_pumping { "on" } else { "off" }
-  "time={state.sampler.now} valve={valve} pump={pump} ppm={format_ppm(state.air.reading_ppb)}"
+  clearance = if is_reading_own_air(state) { "clear" } else { "stale" }
+  "time={state.sampler.now} valve={valve} pump={pump} air={clearance} ppm={format_ppm(state.air.reading_ppb)}"
+}
+
+// The valve or the pump may have been switched since the last reading.
+fn is_reading_own_air(state: State) -> Bool {
+  state.sampler.cleared_chamber() is some(index) and state.manifold.feeder() == index
 }
 
 fn describe_plot(plot: Plot) -> Text {

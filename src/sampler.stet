@@ -1,4 +1,6 @@
-// The lids, and the closures that they make. Times are seconds since the instrument started.
+// The lids, the closures that they make, and which readings belong to each closure. Times are
+// seconds since the instrument started.
+import ./feed { clearing_seconds, Feed }
 import ./rejection { Rejection }
 import ./site { Chamber, ChamberIndex, Site }
 
@@ -6,10 +8,28 @@ import ./site { Chamber, ChamberIndex, Site }
 // caller could get around the limit by opening a lid and shutting it at once.
 const airing_seconds = 30
 
+// The air under a lid takes this long to settle after it shuts.
+const dead_band_seconds = 15
+
+// Air that left the chamber this close to the lid's opening may mix in the tube with what followed.
+const smear_seconds = 8
+
+// How long a closure's samples go on arriving after its lid has opened.
+fn tail_seconds(chamber: Chamber) -> Int { max(chamber.delay() - smear_seconds, 0) }
+
+// A reading, with the time at which the analyzer took it.
+pub data Sample { at: Int, ppb: Int }
+
 pub type ClosureId = Int  // They count from 1, in the order that the lids shut.
 
 // The time at which a lid will open is set as it shuts, so nobody has to remember to open it.
-pub data Closure { id: ClosureId, chamber: ChamberIndex, shut_at: Int, opens_at: Int }
+pub data Closure {
+  id: ClosureId,
+  chamber: ChamberIndex,
+  shut_at: Int,
+  opens_at: Int,
+  samples: List<Sample> = [],
+}
 
 // A chamber, with what its lid is doing.
 pub data Station {
@@ -33,14 +53,34 @@ spec fn opens_in_time(station: Station, now: Int) -> Bool {
   }
 }
 
+// For each of the closure's samples, its own chamber and no other had been feeding the analyzer for
+// the whole clearing time.
+pub spec fn is_clean(closure: Closure, chamber: Chamber, history: [ChamberIndex?]) -> Bool {
+  every sample in closure.samples {
+    clearing_seconds(chamber) <= sample.at <= history.size
+      and every second in sample.at - clearing_seconds(chamber)..sample.at {
+        history[second] == closure.chamber
+      }
+  }
+}
+
 pub type Sampler {
   pub readonly now: Int = 0,
   pub readonly stations: List<Station>,
   pub readonly closure_count: Int = 0,
+  pub readonly feed: Feed = Feed(),
 }
   // No lid stays shut past its limit.
   claim every station in @stations { station.seconds_shut <= station.chamber.lid_limit_s }
   claim every station in @stations { opens_in_time(station, @now) }
+
+  // No closure holds a sample from before the previous chamber's air had cleared.
+  claim @feed.history.size == @now
+  claim every index, station in @stations {
+    if station.closure is some(closure) {
+      closure.chamber == index and is_clean(closure, station.chamber, @feed.history)
+    }
+  }
 
   // The limits never change, and the count of seconds that are spent shut changes only with time.
   claim every method {
@@ -88,23 +128,50 @@ pub fn Sampler.open_lid(edit self, index: ChamberIndex) {
   }
 }
 
-// Plays one second.
-pub fn Sampler.tick(edit self) {
-  claim @now == old @now + 1
+// The chamber whose own, fresh air the analyzer is reading, if there is one.
+pub fn Sampler.cleared_chamber(self) -> ChamberIndex? {
+  index = try @feed.source
+  if @feed.seconds >= clearing_seconds(@stations[index].chamber) { index } else { none }
+}
+
+// Plays one second, in which `feeder` fed the analyzer and at the end of which it read `ppb`.
+// Returns the closures that are now complete, to be fitted.
+pub fn Sampler.tick(edit self, feeder: ChamberIndex?, ppb: Int) -> List<Closure> {
+  claim @now == old @now + 1 and @feed.history == old @feed.history + [feeder]
   claim every index, before in old @stations {
     @stations[index].seconds_shut
       == if before.is_shut(old @now) { before.seconds_shut + 1 } else { 0 }
   }
 
-  for edit station in @stations { station.tick(@now) }
+  claim every closure in result {
+    closure.chamber < @stations.size
+      and is_clean(closure, @stations[closure.chamber].chamber, @feed.history)
+  }
+
+  var complete = List<Closure>()
+  for edit station in @stations {
+    if station.tick(@now) is some(closure) { complete.push(closure) }
+  }
+
   @now += 1
+  @feed.tick(feeder)
+  if @cleared_chamber() is some(index) { @stations[index].offer(Sample { at: @now, ppb }) }
+  complete
 }
 
-// Plays the second that begins at `start`.
-fn Station.tick(edit self, start: Int) {
+// Plays the second that begins at `start`, and gives up the closure if it's complete.
+fn Station.tick(edit self, start: Int) -> Closure? {
   @seconds_shut = if @is_shut(start) { @seconds_shut + 1 } else { 0 }
-  closure = @closure else return
-  if start < closure.opens_at { return }
-  @aired_at = closure.opens_at + airing_seconds
-  @closure = none
+  opens_at = (try @closure).opens_at
+  if start < opens_at + tail_seconds(@chamber) { return none }
+  @aired_at = opens_at + airing_seconds
+  @closure.take()
+}
+
+// Keeps a sample of this chamber's air if that air left the chamber after the dead band.
+fn Station.offer(edit self, sample: Sample) {
+  left_at = sample.at - @chamber.delay()
+  if edit @closure is some(closure) and left_at >= closure.shut_at + dead_band_seconds {
+    closure.samples.push(sample)
+  }
 }

@@ -27,3 +27,53 @@ test "a lid can't be kept shut by asking for too long, by asking again or by bli
   expect lid_of_p1(edit state) == "open"
   expect send(edit state, "LID p1 CLOSE") == "OK 2"
 }
+
+// Its chamber p6 has a delay of 30 s, so it clears in 50 s.
+fn demo_sampler() -> Sampler { Sampler(site.demo()) }
+
+const p6 = 5
+
+// Returns the times of the samples in the closures that were completed.
+fn Sampler.run(edit self, feeder: ChamberIndex?, seconds: Int) -> List<Int> {
+  var times = List<Int>()
+  for _ in 0..seconds {
+    for closure in @tick(feeder, 0) { times += closure.samples.map(sample => sample.at) }
+  }
+
+  times
+}
+
+fn times(first: Int, last: Int) -> List<Int> { List.filled_by(last - first + 1, i => first + i) }
+
+test "a closure's samples are shifted by the tube's delay, and go on after the lid opens" {
+  var sampler = demo_sampler()
+  _ = sampler.run(p6, 100)
+  _ = sampler.shut_lid(p6, 60)
+  expect sampler.run(p6, 200) == times(100 + 30 + 15, 160 + 30 - 8)
+}
+
+test "a lid that shuts as its valve opens gets no samples until the line has cleared" {
+  var sampler = demo_sampler()
+  _ = sampler.run(0, 100)
+  _ = sampler.shut_lid(p6, 60)
+  expect sampler.run(p6, 200) == times(100 + 30 + 20, 160 + 30 - 8)
+}
+
+test "one second of another chamber, or of no pumping, starts the clearing again" {
+  interruption: ChamberIndex? = each(some(0), none)
+  var sampler = demo_sampler()
+  _ = sampler.shut_lid(p6, 200)
+  _ = sampler.run(p6, 60)
+  _ = sampler.run(interruption, 1)
+  expect sampler.run(p6, 300) == times(50, 60) + times(61 + 50, 200 + 30 - 8)
+}
+
+test "STATUS says when the line has cleared" {
+  var state = demo_state()
+  send_all(edit state, ["ADVANCE 100", "VALVE p6 OPEN"])
+  expect field(send(edit state, "STATUS"), "air") == "stale"
+  send_all(edit state, ["ADVANCE 49"])
+  expect field(send(edit state, "STATUS"), "air") == "stale"
+  send_all(edit state, ["ADVANCE 1"])
+  expect field(send(edit state, "STATUS"), "air") == "clear"
+}

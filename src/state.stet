@@ -30,5 +30,5 @@ pub fn State.advance(edit self, seconds: Int) {
 fn State.tick(edit self) {
   feeder = @manifold.feeder()
   @air.tick(feeder, index => @sampler.stations[index].is_shut(@sampler.now))
-  @sampler.tick()
+  _ = @sampler.tick(feeder, @air.reading_ppb)
 }
