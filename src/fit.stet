@@ -1,0 +1,125 @@
+// Fits a closure's rise by least squares. A chamber loses air in proportion to its excess, so
+//
+//     ppm(t) = start + slope * (1 - exp(-loss * t)) / loss
+//
+// where `slope` is the rise at the moment that the lid shut, before any loss could slow it.
+
+pub const min_points = 10
+
+// At this loss the curve is as good as a straight line.
+const min_loss = 1e-6
+
+// A curve isn't followed back across more time constants than this, as only noise would be left.
+const max_time_constants = 5.0
+
+// A concentration, and how long after the lid shut the chamber held it.
+pub data Point { seconds: F64, ppm: F64 }
+
+// Each error is one standard error.
+pub data Fit {
+  slope: F64,  // ppm per second
+  slope_error: F64,
+  loss: F64,        // per second
+  loss_error: F64,  // This is infinite if there's no rise at all.
+  r_squared: F64,
+}
+
+// The points have to be in order of time, each later than the one before and than the lid's
+// shutting. Returns none if there are too few.
+pub fn fit_rise(points: [Point]) -> Fit? {
+  claim (result is none) == (points.size < min_points)
+
+  if points.size < min_points { return none }
+  rise = centered(points.map(point => point.ppm))
+  loss = best_loss(max_time_constants / points[0].seconds, loss => misfit(points, rise, loss))
+  shape = centered_shape(points, loss)
+  (slope, residuals) = regress(rise, shape)
+
+  // The errors allow for slope and loss being able to make up for each other.
+  bend = centered(points.map(point => shape_change(point.seconds, loss)))
+  scale =
+    noise_variance(residuals) / (dot(shape, shape) * dot(bend, bend) - dot(shape, bend).powi(2))
+  spread = dot(rise, rise)
+  Fit {
+    slope,
+    slope_error: (scale * dot(bend, bend)).sqrt(),
+    loss,
+    loss_error: if slope == 0.0 {
+      F64.infinity()
+    } else {
+      (scale * dot(shape, shape)).sqrt() / slope.abs()
+    },
+    r_squared: if spread == 0.0 { 0.0 } else { 1.0 - dot(residuals, residuals) / spread },
+  }
+}
+
+// The rise after this long, for a slope of 1.
+fn shape_at(seconds: F64, loss: F64) -> F64 { -(-loss * seconds).expm1() / loss }
+
+// The derivative of `shape_at` with respect to the loss.
+fn shape_change(seconds: F64, loss: F64) -> F64 {
+  (seconds * (-loss * seconds).exp() - shape_at(seconds, loss)) / loss
+}
+
+fn centered_shape(points: [Point], loss: F64) -> List<F64> {
+  centered(points.map(point => shape_at(point.seconds, loss)))
+}
+
+// For a given loss the curve is linear in its other two numbers, so only the loss needs a search.
+fn misfit(points: [Point], rise: [F64], loss: F64) -> F64 {
+  (_, residuals) = regress(rise, centered_shape(points, loss))
+  dot(residuals, residuals)
+}
+
+// Finds the best loss to within a factor of two, and then closes in on it.
+fn best_loss(max_loss: F64, cost: fn(F64) -> F64) -> F64 {
+  var rough = max_loss, least_cost = cost(max_loss), candidate = max_loss / 2.0
+  while candidate >= min_loss {
+    candidate_cost = cost(candidate)
+    if candidate_cost <= least_cost {
+      rough = candidate
+      least_cost = candidate_cost
+    }
+
+    candidate /= 2.0
+  }
+
+  var low = rough / 2.0, high = min(rough * 2.0, max_loss)
+  for _ in 0..20 {
+    (middle, nudge) = ((low + high) / 2.0, (high - low) / 100.0)
+    if cost(middle - nudge) <= cost(middle + nudge) {
+      high = middle + nudge
+    } else {
+      low = middle - nudge
+    }
+  }
+
+  (low + high) / 2.0
+}
+
+// Returns the multiple of `shape` that's closest to `rise`, and what it leaves unexplained.
+fn regress(rise: [F64], shape: [F64]) -> (F64, List<F64>) {
+  slope = dot(rise, shape) / dot(shape, shape)
+  (slope, List.filled_by(rise.size, at => rise[at] - slope * shape[at]))
+}
+
+// Gusts, or a curve of the wrong shape, make neighboring residuals alike. The samples are then
+// worth less than independent ones, so the variance is raised to match.
+fn noise_variance(residuals: [F64]) -> F64 {
+  squares = dot(residuals, residuals)
+  if squares == 0.0 { return 0.0 }
+  likeness = max(dot(residuals[1..], residuals[..residuals.size - 1]) / squares, 0.0)
+  squares / F64(residuals.size - 3) * (1.0 + likeness) / (1.0 - likeness)
+}
+
+fn centered(take values: List<F64>) -> List<F64> {
+  mean = values.sum() / F64(values.size)
+  for edit value in values { value -= mean }
+  values
+}
+
+fn dot(left: [F64], right: [F64]) -> F64 {
+  var total = 0.0
+  for at in 0..left.size { total += left[at] * right[at] }
+  total
+}

@@ -1,0 +1,59 @@
+import random
+
+fn points_of(first: Int, count: Size, ppm_at: fn(F64) -> F64) -> List<Point> {
+  List.filled_by(count, i => Point { seconds: F64(first + i), ppm: ppm_at(F64(first + i)) })
+}
+
+fn fitted(points: [Point]) -> Fit { fit_rise(points) else panic("too few points") }
+
+test "a straight rise or fall gives its slope" {
+  slope = each(0.5, -0.25)
+  fit = fitted(points_of(13, 100, t => 420.0 + slope * t))
+  expect fit.slope.is_near(slope, 0.0001)
+  expect fit.loss < 0.00001 and fit.r_squared > 0.9999
+}
+
+test "a rise that levels off gives the slope at its start, across a gap too" {
+  loss = each(0.0003, 0.01, 0.1)
+  points = points_of(13, 200, t => 420.0 + 0.5 / loss * (1.0 - (-loss * t).exp()))
+  fit = fitted(points[..each(20, 150)] + points[150..])
+  expect fit.slope.is_near(0.5, 0.0001)
+  expect fit.loss.is_near(loss, loss / 1_000.0)
+}
+
+test "nine points are too few, and ten are enough" {
+  expect fit_rise([]) is none
+  expect fit_rise(points_of(13, 9, t => t)) is none
+  expect fit_rise(points_of(13, 10, t => t)) is not none
+}
+
+test "readings that never change give no slope and no sign of a loss" {
+  fit = fitted(points_of(13, 50, _ => 420.0))
+  expect fit == Fit { ..fit, slope: 0.0, loss_error: F64.infinity(), r_squared: 0.0 }
+}
+
+test "the reported errors match how much the answers really vary" {
+  var rng = random.new(7), slope_misses = List<F64>(), loss_misses = List<F64>()
+  for _ in 0..300 {
+    fit = fitted(
+      points_of(13, 100, t => 420.0 + 100.0 * (1.0 - (-0.005 * t).exp()) + 0.2 * rng.normal())
+    )
+    slope_misses.push((fit.slope - 0.5) / fit.slope_error)
+    loss_misses.push((fit.loss - 0.005) / fit.loss_error)
+  }
+
+  for misses in [slope_misses, loss_misses] {
+    expect 0.85 < (dot(misses, misses) / 300.0).sqrt() < 1.15
+  }
+}
+
+type Start = Int where 13 <= it <= 3_600
+
+test "any readings give a finite slope and error" (first: Start, ppb: [i32; 10], more: List<i32>) {
+  readings = ppb[..] + more
+  fit = fitted(
+    points_of(first, readings.size, t => F64(readings[t.to_int_clamped() - first]) / 1_000.0)
+  )
+  expect fit.slope.is_finite() and fit.slope_error.is_finite() and not fit.loss_error.is_nan()
+  expect -0.000001 <= fit.r_squared <= 1.0
+}
