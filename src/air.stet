@@ -34,7 +34,10 @@ pub type Plot {
 // Solves d(excess)/dt = rise - exchange * excess over one second.
 fn Plot.breathe(edit self, is_shut: Bool) {
   exchange = soil_exchange + @leak / 100.0 / 60.0 + if is_shut { 0.0 } else { open_lid_exchange }
-  balance = outdoor_ppm + @flux * @rise_per_flux / exchange
+
+  // An open lid swings clear of the soil.
+  rise = if is_shut { @flux * @rise_per_flux } else { 0.0 }
+  balance = outdoor_ppm + rise / exchange
 
   // Uptake stops when none is left.
   @ppm = max(balance + (@ppm - balance) * (-exchange).exp(), 0.0)

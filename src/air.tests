@@ -66,7 +66,7 @@ test "a caller sets a plot's conditions, and sees the analyzer follow its lid" {
   send_all(edit state, ["LID p1 CLOSE 100", "ADVANCE 100"])
   expect 580.0 < number(send(edit state, "STATUS"), "ppm") < 600.0
   send_all(edit state, ["ADVANCE 60"])
-  expect 428.0 < number(send(edit state, "STATUS"), "ppm") < 431.0
+  expect 419.0 < number(send(edit state, "STATUS"), "ppm") < 421.0
 }
 
 test "a plot's conditions have to be in range" {

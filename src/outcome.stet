@@ -1,0 +1,76 @@
+// Turns a complete closure into its result: a rate of emission, and what's doubtful about it.
+import ./air
+import ./fit { Fit, Point }
+import ./sampler { Closure, ClosureId }
+import ./site { ChamberIndex, Site }
+
+// In percent of the chamber's air per minute. The soil alone accounts for about 2.
+const max_tight_loss = 10.0
+
+// A loss has to be this many standard errors above zero before it's called a leak.
+const leak_certainty = 3.0
+
+// The largest standard error that a good fit may have, as a share of its flux.
+const max_relative_error = 0.03
+
+pub type Flag =
+  | few   // There were too few samples to fit.
+  | leak  // The rise leveled off faster than the soil can explain.
+  | poor  // The samples don't pin the rate down.
+
+// A flux is in µmol per m² per second, and a loss in percent of the chamber's air per minute.
+pub data Rate { flux: F64, flux_error: F64, loss: F64, loss_error: F64, r_squared: F64 }
+
+pub data Outcome {
+  id: ClosureId,
+  chamber: ChamberIndex,
+  shut_at: Int,
+  opened_at: Int,
+  sample_count: Size,
+  rate: Rate?,
+}
+
+pub fn assess(closure: Closure, site: Site) -> Outcome {
+  chamber = site.chambers[closure.chamber]
+
+  // Each reading is moved back to the time when the chamber held that air.
+  first_arrival = closure.shut_at + chamber.delay() + air.analyzer_lag
+  points = closure.samples.map(sample => Point {
+    seconds: F64(sample.at - first_arrival),
+    ppm: F64(sample.ppb) / 1_000.0,
+  })
+
+  Outcome {
+    id: closure.id,
+    chamber: closure.chamber,
+    shut_at: closure.shut_at,
+    opened_at: closure.opens_at,
+    sample_count: points.size,
+    rate: fit.fit_rise(points).map(found => to_rate(found, site.rise_per_flux(chamber))),
+  }
+}
+
+fn to_rate(found: Fit, rise_per_flux: F64) -> Rate {
+  Rate {
+    flux: found.slope / rise_per_flux,
+    flux_error: found.slope_error / rise_per_flux,
+    loss: found.loss * 60.0 * 100.0,
+    loss_error: found.loss_error * 60.0 * 100.0,
+    r_squared: found.r_squared,
+  }
+}
+
+pub fn Outcome.flags(self) -> List<Flag> {
+  rate = @rate else return [:few]
+  var flags = List<Flag>()
+  if rate.is_leaking() { flags.push(:leak) }
+  if not rate.is_precise() { flags.push(:poor) }
+  flags
+}
+
+fn Rate.is_leaking(self) -> Bool {
+  @loss > max_tight_loss and @loss > leak_certainty * @loss_error
+}
+
+// A flat trace never passes, since still soil can't be told from a chamber with a gaping leak.
+fn Rate.is_precise(self) -> Bool { @flux_error < max_relative_error * @flux.abs() }

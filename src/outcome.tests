@@ -1,0 +1,96 @@
+import ./air { Air, Flux, Leak, Wind }
+import ./sampler { Sampler }
+import ./site { Chamber, LidSeconds, TubeMeters }
+
+data Trial {
+  flux: Flux = 3.0,
+  leak: Leak = 0.0,
+  wind: Wind = 0.0,
+  tube_m: TubeMeters = 40,
+  seconds: LidSeconds = 120,
+}
+
+// Measures a plot in the worst way that's allowed: its lid shuts just as the valve switches to it,
+// from a chamber that has built up thousands of ppm. `meddle` is called before each second.
+fn measure_while(trial: Trial, meddle: fn(edit Air, Int)) -> Outcome {
+  field_site = Site {
+    chambers: [
+      Chamber { name: "plot", tube_m: trial.tube_m, lid_limit_s: 3_600 },
+      Chamber { name: "hot", tube_m: 2 },
+    ],
+  }
+
+  var world = Air(field_site), lids = Sampler(field_site)
+  world.plots[0].flux = trial.flux
+  world.plots[0].leak = trial.leak
+  world.plots[0].wind = trial.wind
+  world.plots[1].flux = 100.0
+  _ = lids.shut_lid(1, 300)
+  loop {
+    if lids.now == 200 { _ = lids.shut_lid(0, trial.seconds) }
+    meddle(edit world, lids.now - 200)
+    feeder = if lids.now < 200 { 1 } else { 0 }
+    world.tick(feeder, index => lids.stations[index].is_shut(lids.now))
+    for closure in lids.tick(feeder, world.reading_ppb) {
+      if closure.chamber == 0 { return assess(closure, field_site) }
+    }
+  }
+}
+
+fn measure(trial: Trial) -> Outcome {
+  measure_while(trial, (_, _) => {})
+}
+
+fn Outcome.has_flux(self, flux: F64, share: F64) -> Bool {
+  @rate is some(rate) and rate.flux.is_near(flux, flux.abs() * share)
+}
+
+test "a tight chamber gives its soil's flux, however long its tube" {
+  trial = Trial { flux: each(3.0, 20.0, -3.0), tube_m: each(1, 17, 60, 200), seconds: 180 }
+  outcome = measure(trial)
+  expect outcome.flags() == []
+  expect outcome.has_flux(trial.flux, 0.015)
+}
+
+test "a leak is flagged and measured, and the rate allows for it" {
+  outcome = measure(Trial { leak: 40.0, tube_m: each(2, 200), seconds: 180 })
+  expect outcome.flags() == [:leak]
+  expect outcome.has_flux(3.0, 0.03)
+  expect outcome.rate is some(rate) and rate.loss.is_near(41.8, 2.0)
+}
+
+test "gusts, still soil, a gaping leak or a short closure make a poor fit" {
+  trial =
+    each(Trial { wind: 20.0 }, Trial { flux: 0.0 }, Trial { leak: 1_000.0 }, Trial { seconds: 40 })
+  expect measure(trial).flags().has(:poor)
+}
+
+test "a flux that jumps partway through makes a poor fit" {
+  outcome =
+    measure_while(Trial {}, (world, second) => if second == 70 { world.plots[0].flux = 9.0 })
+  expect outcome.flags() == [:poor]
+}
+
+test "a closure that's too short to sample has no rate" {
+  outcome = measure(Trial { seconds: each(1, 30) })
+  expect outcome.flags() == [:few] and outcome.rate is none
+}
+
+test "a rate with no flag is within a tenth of the truth, and most ordinary closures have no flag" {
+  var trusted = 0
+  for flux in [-20.0, -1.0, 0.2, 1.0, 4.0, 30.0] {
+    for leak in [0.0, 5.0, 20.0, 100.0, 1_000.0] {
+      for wind in [0.0, 1.0, 10.0] {
+        for (tube_m, seconds) in [(1, 35), (9, 60), (200, 60), (30, 120), (120, 300), (50, 900)] {
+          trial = Trial { flux, leak, wind, tube_m, seconds }
+          outcome = measure(trial)
+          if not outcome.flags().is_empty() { continue }
+          expect (trial, outcome.has_flux(flux, 0.1)) == (trial, true)
+          trusted += 1
+        }
+      }
+    }
+  }
+
+  expect trusted > 60
+}
