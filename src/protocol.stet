@@ -1,13 +1,20 @@
 // Parses a line into a request. README.md lists the commands.
 import ./air { Flux, Leak, Wind }
 import ./rejection { Rejection }
+import ./sampler { ClosureId }
 import ./site { LidSeconds }
 
 pub type AdvanceSeconds = Int where 1 <= it <= 86_400
 
 pub type Request = query(Query) | command(Command)
 
-pub type Query = chambers | status | plot(chamber: Text)
+pub type Query =
+  | chambers
+  | status
+  | plot(chamber: Text)
+  | result(ClosureId)
+  | results(after: ClosureId)
+  | samples(ClosureId)
 
 pub type Command =
   | open_valve(chamber: Text)
@@ -40,6 +47,10 @@ pub fn parse(line: [u8]) -> Request {
       :command(:set_leak(chamber, in_range(Leak.of(parse_float(leak)))))
     ["PLOT", chamber, "WIND", wind] =>
       :command(:set_wind(chamber, in_range(Wind.of(parse_float(wind)))))
+    ["RESULT", id] => :query(:result(parse_whole(id)))
+    ["RESULTS"] => :query(:results(0))
+    ["RESULTS", after] => :query(:results(parse_whole(after)))
+    ["SAMPLES", id] => :query(:samples(parse_whole(id)))
     ["ADVANCE", seconds] => :command(:advance(in_range(AdvanceSeconds.of(parse_whole(seconds)))))
     [word, ..] if is_command(word) => fail Rejection.args
     else => fail Rejection.unknown
@@ -47,7 +58,8 @@ pub fn parse(line: [u8]) -> Request {
 }
 
 fn is_command(word: Str) -> Bool {
-  word is "CHAMBERS" | "STATUS" | "VALVE" | "PUMP" | "LID" | "PLOT" | "ADVANCE"
+  word is "CHAMBERS" | "STATUS" | "VALVE" | "PUMP" | "LID" | "PLOT" | "RESULT" | "RESULTS"
+    | "SAMPLES" | "ADVANCE"
 }
 
 fn parse_whole(word: Str) -> Int { word.parse_digits(10) else fail Rejection.bad }

@@ -1,8 +1,12 @@
 // The requests that only read.
 import ./air { Plot }
+import ./outcome { Outcome }
 import ./protocol { Query }
-import ./sampler { Station }
+import ./rejection { Rejection }
+import ./sampler { ClosureId, Station }
 import ./state { State }
+
+const results_per_page = 100
 
 // Returns the reply.
 pub fn run(state: State, query: Query) -> Text {
@@ -11,6 +15,9 @@ pub fn run(state: State, query: Query) -> Text {
       listing(state.sampler.stations.map(station => describe_station(station, state.sampler.now)))
     :status => "OK {describe_status(state)}"
     :plot(name) => "OK {describe_plot(state.air.plots[state.site.find(name)])}"
+    :result(id) => "OK {describe_closure(state, id)}"
+    :results(after) => listing(page_of_results(state, after))
+    :samples(id) => listing(sample_lines(state, id))
   }
 }
 
@@ -49,6 +56,45 @@ fn is_reading_own_air(state: State) -> Bool {
 
 fn describe_plot(plot: Plot) -> Text {
   "flux={plot.flux} leak={plot.leak} wind={plot.wind} ppm={plot.ppm.to_fixed(3)}"
+}
+
+fn page_of_results(state: State, after: ClosureId) -> List<Text> {
+  newest = state.sampler.closure_count
+  if after >= newest { return [] }
+  first = max(after + 1, state.logbook.oldest_kept(newest))
+  var lines = List<Text>()
+  for id in first..min(first + results_per_page, newest + 1) {
+    lines.push(describe_closure(state, id))
+  }
+
+  lines
+}
+
+fn describe_closure(state: State, id: ClosureId) -> Text {
+  if state.sampler.station_working_on(id) is some(station) {
+    return "{id} {station.chamber.name} pending"
+  }
+
+  outcome = state.logbook.outcome(id) else fail why_not_logged(state, id)
+  flags = outcome.flags().map(flag => flag.name).join(",")
+  "{id} {state.site.chambers[outcome.chamber].name} shut={outcome.shut_at} opened={outcome.opened_at} "
+    + "samples={outcome.sample_count} {describe_rate(outcome)} flags={if flags.is_empty() { "-" } else { flags }}"
+}
+
+fn describe_rate(outcome: Outcome) -> Text {
+  rate = outcome.rate else return "flux=- error=- loss=- r2=-"
+  "flux={rate.flux.to_fixed(3)} error={rate.flux_error.to_fixed(3)} loss={rate.loss.to_fixed(1)} "
+    + "r2={rate.r_squared.to_fixed(4)}"
+}
+
+fn sample_lines(state: State, id: ClosureId) -> List<Text> {
+  samples = state.logbook.samples(id) else fail why_not_logged(state, id)
+  samples.map(sample => "{sample.at} {format_ppm(sample.ppb)}")
+}
+
+fn why_not_logged(state: State, id: ClosureId) -> Rejection {
+  if not (1 <= id <= state.sampler.closure_count) { return :missing }
+  if state.sampler.station_working_on(id) is none { :forgotten } else { :pending }
 }
 
 fn format_ppm(ppb: Int) -> Text { (F64(ppb) / 1_000.0).to_fixed(3) }

@@ -11,4 +11,7 @@ pub table Rejection | message: Str {
   limit             | "that's longer than the lid's limit"
   shut              | "the lid is already shut"
   airing            | "the chamber is still airing after its last closure"
+  missing           | "there's nothing with that id"
+  pending           | "that closure isn't complete yet"
+  forgotten         | "that's too old to have been kept"
 }

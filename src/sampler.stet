@@ -128,6 +128,10 @@ pub fn Sampler.open_lid(edit self, index: ChamberIndex) {
   }
 }
 
+pub fn Sampler.station_working_on(self, id: ClosureId) -> read Station? {
+  @stations.first_where(station => station.closure?.id == id)
+}
+
 // The chamber whose own, fresh air the analyzer is reading, if there is one.
 pub fn Sampler.cleared_chamber(self) -> ChamberIndex? {
   index = try @feed.source

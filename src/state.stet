@@ -1,8 +1,10 @@
 // The state that all connections share. A change runs on a draft, so one that fails or panics
 // leaves the state as it was.
-import shared_state { SharedState }
+import shared_state { SharedState, Visitor }
 import ./air { Air }
+import ./logbook { Logbook }
 import ./manifold { Manifold }
+import ./outcome
 import ./sampler { Sampler }
 import ./site { Site }
 
@@ -14,13 +16,16 @@ pub type State {
   pub manifold: Manifold = Manifold(),
   pub sampler: Sampler,
   pub air: Air,
+  pub logbook: Logbook = Logbook(),
 }
 
 pub fn State.new(site: Site, has_manual_clock: Bool) -> State {
   State { site, has_manual_clock, sampler: Sampler(site), air: Air(site) }
 }
 
-pub fn share(state: State) -> SharedState<State> { shared_state.new(state) }
+pub fn share(state: State) -> SharedState<State> { shared_state.new(state, State.visit_tables) }
+
+fn State.visit_tables(edit self, edit visitor: Visitor) { @logbook.visit_tables(edit visitor) }
 
 pub fn State.advance(edit self, seconds: Int) {
   for _ in 0..seconds { @tick() }
@@ -30,5 +35,7 @@ pub fn State.advance(edit self, seconds: Int) {
 fn State.tick(edit self) {
   feeder = @manifold.feeder()
   @air.tick(feeder, index => @sampler.stations[index].is_shut(@sampler.now))
-  _ = @sampler.tick(feeder, @air.reading_ppb)
+  for closure in @sampler.tick(feeder, @air.reading_ppb) {
+    @logbook.record(outcome.assess(closure, @site), closure.samples)
+  }
 }
