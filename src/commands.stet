@@ -2,10 +2,12 @@
 // request is rejected.
 import ./protocol { Command }
 import ./rejection { Rejection }
+import ./site { ChamberIndex, Site }
 import ./state { State }
 
 // Returns the reply.
 pub fn run(edit state: State, command: Command) -> Text {
+  if would_disturb_round(state, command) { fail Rejection.busy }
   match command {
     :open_valve(name) => state.manifold.open(state.site.find(name))
     :close_valve(name) => state.manifold.close(state.site.find(name))
@@ -20,6 +22,11 @@ pub fn run(edit state: State, command: Command) -> Text {
     :set_flux(name, flux) => state.air.plots[state.site.find(name)].flux = flux
     :set_leak(name, leak) => state.air.plots[state.site.find(name)].leak = leak
     :set_wind(name, wind) => state.air.plots[state.site.find(name)].wind = wind
+    :schedule(names, seconds, timing) => {
+      chambers = find_chambers(state.site, names)
+      return "OK {state.scheduler.add(state.site, state.sampler.now, chambers, seconds, timing)}"
+    }
+    :cancel(id) => state.scheduler.cancel(edit state.sampler, id)
     :advance(seconds) => {
       if not state.has_manual_clock { fail Rejection.clock }
       state.advance(seconds)
@@ -28,4 +35,22 @@ pub fn run(edit state: State, command: Command) -> Text {
   }
 
   "OK"
+}
+
+fn would_disturb_round(state: State, command: Command) -> Bool {
+  match command {
+    :open_valve(_) | :close_valve(_) | :start_pump | :stop_pump =>
+      state.scheduler.running() is not none
+
+    // A round waits for the closures in progress, so new ones could put it off forever.
+    :shut_lid(_, _) => state.scheduler.has_round_due(state.sampler.now)
+    :open_lid(_) | :set_flux(_, _) | :set_leak(_, _) | :set_wind(_, _) => false
+    :schedule(_, _, _) | :cancel(_) | :advance(_) => false
+  }
+}
+
+// `names` has commas between them, or is * for the whole site.
+fn find_chambers(site: Site, names: Str) -> List<ChamberIndex> {
+  if names == "*" { return List.filled_by(site.chambers.size, index => index) }
+  names.split(',').map(name => site.find(name))
 }

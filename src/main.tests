@@ -101,3 +101,18 @@ test "when several callers shut one lid at once, there's one closure" {
     expect replies.filter(reply => not reply.starts_with("ERR shut ")) == ["OK 1"]
   })
 }
+
+test "rounds that several callers schedule at once all run, with nobody connected" {
+  with_server_at("100", () => {
+    replies = simulate(
+      only: [],
+      () => tasks.map(["p1", "p5", "p8"], name => send(name, "ROUND {name} 150")),
+    )
+    expect replies.sorted() == ["OK 1", "OK 2", "OK 3"]
+    for name in ["p1", "p5", "p8"] { close(name) }
+    wait(8s)
+    lines = send("reader", "RESULTS").lines()[1..]
+    expect lines.map(line => line.words().list()[1]).sorted() == ["p1", "p5", "p8"]
+    expect lines.all(line => field(line, "flags") == "-")
+  })
+}

@@ -1,6 +1,7 @@
 // Parses a line into a request. README.md lists the commands.
 import ./air { Flux, Leak, Wind }
 import ./rejection { Rejection }
+import ./rounds { RoundId, Times, Timing, Wait }
 import ./sampler { ClosureId }
 import ./site { LidSeconds }
 
@@ -15,6 +16,7 @@ pub type Query =
   | result(ClosureId)
   | results(after: ClosureId)
   | samples(ClosureId)
+  | rounds
 
 pub type Command =
   | open_valve(chamber: Text)
@@ -26,11 +28,14 @@ pub type Command =
   | set_flux(chamber: Text, flux: Flux)
   | set_leak(chamber: Text, leak: Leak)
   | set_wind(chamber: Text, wind: Wind)
+  | schedule(chambers: Text, seconds: LidSeconds, timing: Timing)
+  | cancel(RoundId)
   | advance(AdvanceSeconds)
 
 pub fn parse(line: [u8]) -> Request {
   text = line.utf8() else fail Rejection.unknown
-  match text.words().list()[..] {
+  words = text.words().list()
+  match words[..] {
     ["CHAMBERS"] => :query(:chambers)
     ["STATUS"] => :query(:status)
     ["VALVE", chamber, "OPEN"] => :command(:open_valve(chamber))
@@ -51,6 +56,10 @@ pub fn parse(line: [u8]) -> Request {
     ["RESULTS"] => :query(:results(0))
     ["RESULTS", after] => :query(:results(parse_whole(after)))
     ["SAMPLES", id] => :query(:samples(parse_whole(id)))
+    ["ROUND", chambers, seconds, ..] =>
+      :command(:schedule(chambers, parse_lid_seconds(seconds), parse_timing(words[3..])))
+    ["ROUNDS"] => :query(:rounds)
+    ["CANCEL", id] => :command(:cancel(parse_whole(id)))
     ["ADVANCE", seconds] => :command(:advance(in_range(AdvanceSeconds.of(parse_whole(seconds)))))
     [word, ..] if is_command(word) => fail Rejection.args
     else => fail Rejection.unknown
@@ -58,8 +67,24 @@ pub fn parse(line: [u8]) -> Request {
 }
 
 fn is_command(word: Str) -> Bool {
-  word is "CHAMBERS" | "STATUS" | "VALVE" | "PUMP" | "LID" | "PLOT" | "RESULT" | "RESULTS"
-    | "SAMPLES" | "ADVANCE"
+  word is "CHAMBERS" | "STATUS" | "VALVE" | "PUMP" | "LID" | "PLOT" | "ROUND" | "ROUNDS" | "CANCEL"
+    | "RESULT" | "RESULTS" | "SAMPLES" | "ADVANCE"
+}
+
+// Reads IN, EVERY and TIMES, each at most once and in any order.
+fn parse_timing(words: [Str]) -> Timing {
+  var first_in: Wait? = none, period: Wait? = none, times: Times? = none
+  for pair in words.chunks(2) {
+    match pair {
+      ["IN", seconds] if first_in is none => first_in = in_range(Wait.of(parse_whole(seconds)))
+      ["EVERY", seconds] if period is none => period = in_range(Wait.of(parse_whole(seconds)))
+      ["TIMES", count] if times is none => times = in_range(Times.of(parse_whole(count)))
+      else => fail Rejection.args
+    }
+  }
+
+  if period is none and times is none { times = 1 }
+  Timing { first_in: first_in else 0, period: period else 0, times }
 }
 
 fn parse_whole(word: Str) -> Int { word.parse_digits(10) else fail Rejection.bad }

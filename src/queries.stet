@@ -3,6 +3,7 @@ import ./air { Plot }
 import ./outcome { Outcome }
 import ./protocol { Query }
 import ./rejection { Rejection }
+import ./rounds { Round }
 import ./sampler { ClosureId, Station }
 import ./state { State }
 
@@ -18,6 +19,7 @@ pub fn run(state: State, query: Query) -> Text {
     :result(id) => "OK {describe_closure(state, id)}"
     :results(after) => listing(page_of_results(state, after))
     :samples(id) => listing(sample_lines(state, id))
+    :rounds => listing(state.scheduler.rounds.map(round => describe_round(state, round)))
   }
 }
 
@@ -46,7 +48,8 @@ fn describe_status(state: State) -> Text {
   valve = if manifold.open_valve is some(index) { state.site.chambers[index].name[..] } else { "-" }
   pump = if manifold.is_pumping { "on" } else { "off" }
   clearance = if is_reading_own_air(state) { "clear" } else { "stale" }
-  "time={state.sampler.now} valve={valve} pump={pump} air={clearance} ppm={format_ppm(state.air.reading_ppb)}"
+  "time={state.sampler.now} valve={valve} pump={pump} air={clearance} ppm={format_ppm(state.air.reading_ppb)} "
+    + "round={or_dash(state.scheduler.running())}"
 }
 
 // The valve or the pump may have been switched since the last reading.
@@ -95,6 +98,24 @@ fn sample_lines(state: State, id: ClosureId) -> List<Text> {
 fn why_not_logged(state: State, id: ClosureId) -> Rejection {
   if not (1 <= id <= state.sampler.closure_count) { return :missing }
   if state.sampler.station_working_on(id) is none { :forgotten } else { :pending }
+}
+
+fn describe_round(state: State, round: Round) -> Text {
+  names = round.chambers.map(index => state.site.chambers[index].name[..]).join(",")
+  stage = if state.scheduler.running() == round.id {
+    "running"
+  } else if round.due_at <= state.sampler.now {
+    "due"
+  } else {
+    "waiting"
+  }
+
+  "{round.id} {names} seconds={round.seconds} state={stage} due={round.due_at} "
+    + "every={round.period} left={or_dash(round.passes_left)}"
+}
+
+fn or_dash(number: Int?) -> Text {
+  if number is some(value) { "{value}" } else { "-" }
 }
 
 fn format_ppm(ppb: Int) -> Text { (F64(ppb) / 1_000.0).to_fixed(3) }

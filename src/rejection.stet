@@ -14,4 +14,7 @@ pub table Rejection | message: Str {
   missing           | "there's nothing with that id"
   pending           | "that closure isn't complete yet"
   forgotten         | "that's too old to have been kept"
+  busy              | "a round has the instrument, or is waiting for it"
+  twice             | "a round visits each chamber only once"
+  full              | "too many rounds are scheduled"
 }

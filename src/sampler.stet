@@ -128,6 +128,8 @@ pub fn Sampler.open_lid(edit self, index: ChamberIndex) {
   }
 }
 
+pub fn Sampler.has_closure(self) -> Bool { @stations.any(station => station.closure is not none) }
+
 pub fn Sampler.station_working_on(self, id: ClosureId) -> read Station? {
   @stations.first_where(station => station.closure?.id == id)
 }

@@ -5,6 +5,7 @@ import ./air { Air }
 import ./logbook { Logbook }
 import ./manifold { Manifold }
 import ./outcome
+import ./rounds { Scheduler }
 import ./sampler { Sampler }
 import ./site { Site }
 
@@ -16,6 +17,7 @@ pub type State {
   pub manifold: Manifold = Manifold(),
   pub sampler: Sampler,
   pub air: Air,
+  pub scheduler: Scheduler = Scheduler(),
   pub logbook: Logbook = Logbook(),
 }
 
@@ -33,6 +35,7 @@ pub fn State.advance(edit self, seconds: Int) {
 
 // Plays one second.
 fn State.tick(edit self) {
+  @scheduler.step(edit @manifold, edit @sampler)
   feeder = @manifold.feeder()
   @air.tick(feeder, index => @sampler.stations[index].is_shut(@sampler.now))
   for closure in @sampler.tick(feeder, @air.reading_ppb) {

@@ -1,0 +1,102 @@
+import ./caller { demo_state, field, number, send, send_all }
+import ./state { State }
+
+fn results(edit state: State) -> List<Text> {
+  send(edit state, "RESULTS").lines()[1..].map(line => "{line}")
+}
+
+// Each closure's chamber, and when its lid shut.
+fn visits(edit state: State) -> List<Text> {
+  results(edit state).map(line => "{line.words().list()[1]}@{field(line, "shut")}")
+}
+
+test "a round measures every plot" {
+  var state = demo_state()
+  send_all(edit state, ["PUMP OFF", "VALVE p1 CLOSE", "ROUND * 180", "ADVANCE 3600"])
+  lines = results(edit state)
+  expect lines.size == 8
+  for index, line in lines {
+    expect number(line, "flux").is_near(2.0 + 0.5 * F64(index), 0.05)
+    expect field(line, "flags") == "-"
+  }
+
+  expect send(edit state, "ROUNDS") == "OK 0"
+}
+
+test "a round clears the line before it shuts a lid, and drains the tube before it moves on" {
+  var state = demo_state()
+  send_all(edit state, ["ROUND p8,p2 100", "ADVANCE 1000"])
+
+  // p8 clears in 70 s and has a tail of 42 s, and p2 clears in 30 s.
+  expect visits(edit state) == ["p8@70", "p2@{70 + 100 + 42 + 1 + 30}"]
+}
+
+test "a round starts when it's told to, and repeats on time" {
+  var state = demo_state()
+  expect send(edit state, "ROUND p1 60 IN 100 EVERY 500 TIMES 3") == "OK 1"
+  send_all(edit state, ["ADVANCE 200"])
+  expect send(edit state, "ROUNDS")
+    == "OK 1\n1 p1 seconds=60 state=waiting due=600 every=500 left=2"
+  send_all(edit state, ["ADVANCE 5000"])
+  expect visits(edit state) == ["p1@100", "p1@600", "p1@1100"]
+}
+
+test "rounds that overrun take turns, and a plot is aired between its closures" {
+  var state = demo_state()
+  send_all(edit state, ["ROUND p1 60 EVERY 1", "ROUND p2 60 IN 150", "ADVANCE 450"])
+  send_all(edit state, ["CANCEL 1", "ADVANCE 100"])
+  expect visits(edit state) == ["p1@25", "p1@115", "p2@207", "p1@296", "p1@386"]
+}
+
+test "a running round has the valves and the pump, but anyone may open its lid" {
+  var state = demo_state()
+  send_all(edit state, ["ROUND p1,p2 200", "ADVANCE 100"])
+  expect field(send(edit state, "STATUS"), "round") == "1"
+  for line in ["VALVE p2 OPEN", "VALVE p1 CLOSE", "PUMP OFF", "PUMP ON", "LID p3 CLOSE"] {
+    expect send(edit state, line) == "ERR busy"
+  }
+
+  send_all(edit state, ["LID p1 OPEN", "ADVANCE 300", "VALVE p3 OPEN"])
+  expect visits(edit state) == ["p1@25", "p2@131"]
+}
+
+test "a round waits for a caller's closure, and no other may begin meanwhile" {
+  var state = demo_state()
+  send_all(edit state, ["LID p1 CLOSE 150", "ROUND p2 60", "ADVANCE 100"])
+  expect field(send(edit state, "ROUNDS"), "state") == "due"
+  expect send(edit state, "LID p3 CLOSE") == "ERR busy"
+  send_all(edit state, ["ADVANCE 300"])
+  expect visits(edit state) == ["p1@0", "p2@181"]
+  expect field(send(edit state, "RESULT 1"), "flags") == "-"
+}
+
+test "canceling a round opens its lid, and the closure still gets a result" {
+  var state = demo_state()
+  send_all(edit state, ["ROUND * 300 EVERY 3600", "ROUND p1 9 IN 999", "ADVANCE 150", "CANCEL 2"])
+  expect send(edit state, "CHAMBERS").contains("p1 lid=shut")
+  send_all(edit state, ["CANCEL 1", "ADVANCE 5000"])
+  expect send(edit state, "RESULTS").starts_with("OK 1\n1 p1 shut=25 opened=150 ")
+  expect send(edit state, "CANCEL 1") == "ERR missing"
+}
+
+test "a round that can't be run is refused" {
+  var state = demo_state()
+  for (line, rejection) in [
+    ("ROUND p1", "args"),
+    ("ROUND p1 60 IN", "args"),
+    ("ROUND p1 60 IN 1 IN 2", "args"),
+    ("ROUND p1 60 AT 5", "args"),
+    ("ROUND p1 0", "bad"),
+    ("ROUND p1 60 TIMES 0", "bad"),
+    ("ROUND p1 60 IN 9223372036854775807", "bad"),
+    ("ROUND p1,p9 60", "chamber"),
+    ("ROUND , 60", "chamber"),
+    ("ROUND p1,p2,p1 60", "twice"),
+    ("ROUND p1 301", "limit"),
+  ] {
+    expect send(edit state, line) == "ERR {rejection}"
+  }
+
+  for _ in 0..100 { send_all(edit state, ["ROUND p1 300"]) }
+  expect send(edit state, "ROUND p1 300") == "ERR full"
+}
