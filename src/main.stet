@@ -1,25 +1,33 @@
-// sampler --listen HOST:PORT [--speed N]
+// sampler --listen HOST:PORT [--site FILE] [--speed N]
 //
 // Plays a set of soil chambers that share one gas analyzer. README.md has the protocol.
 import cli
 import net
+import settings
 import tasks
 import server/listener
 import ./pacing { Speed }
-import ./site
+import ./site { Site }
 import ./state { Shared, State }
 import ./talk
 
 data Options is cli.Cli {
   listen: net.Address,  // where callers connect
-  speed: Speed = 1,     // simulated seconds per real second, or 0 to move time only by ADVANCE
+  site: cli.File?,  // a JSON file that describes the chambers, in place of the eight built-in ones
+  speed: Speed = 1,  // simulated seconds per real second, or 0 to move time only by ADVANCE
 }
 
-// The exit code is 2 for a bad option, and 1 for any other failure.
+// The exit code is 2 for a bad option or site, and 1 for any other failure.
 fn main() {
   options = cli.read<Options>("sampler")
   address = options.listen
-  with Shared = state.share(State(site.demo(), has_manual_clock: options.speed == 0)) {
+  field_site = if options.site is some(file) {
+    settings.json_file<Site>(file.path())
+  } else {
+    site.demo()
+  }
+
+  with Shared = state.share(State(field_site, has_manual_clock: options.speed == 0)) {
     has_listened = listener.serve(
       address.host,
       address.port,

@@ -1,7 +1,7 @@
 // These tests run the real main on a simulated network and clock.
 import tasks
 import server/scenarios { checkpoint, close, move_clock, send_sigterm, wait, write_bytes }
-import ./caller { field }
+import ./caller { field, number }
 
 with scenarios
 
@@ -114,5 +114,38 @@ test "rounds that several callers schedule at once all run, with nobody connecte
     lines = send("reader", "RESULTS").lines()[1..]
     expect lines.map(line => line.words().list()[1]).sorted() == ["p1", "p5", "p8"]
     expect lines.all(line => field(line, "flags") == "-")
+  })
+}
+
+test "a site file sets the chambers and the weather" {
+  bog = `{"name": "bog", "tube_m": 75, "volume_ml": 20000, "area_cm2": 1000, "lid_limit_s": 600}`
+  file = `{"temperature_c": 0, "pressure_kpa": 70, "chambers": [BOG]}`.replace("BOG", bog)
+  arguments = ["--listen", "127.0.0.1:8090", "--speed", "0", "--site", "site.json"]
+  scenarios.run(main, settings: arguments, files: [("site.json", file)], () => {
+    expect send("a", "CHAMBERS")
+      == "OK 1\nbog lid=open volume_ml=20000 area_cm2=1000 tube_m=75 delay=38 limit=600"
+    expect send("a", "LID bog CLOSE\nADVANCE 100") == "OK 1\nOK 100"
+
+    // The chamber holds 0.6164 mol and gains 0.2 µmol/s, of which the soil takes back 1.5%.
+    expect number(send("a", "PLOT bog"), "ppm").is_near(420.0 + 20.0 / 0.6164 * 0.985, 0.02)
+    expect send("a", "ADVANCE 600") == "OK 700"
+    expect number(send("a", "RESULT 1"), "flux").is_near(2.0, 0.01)
+  })
+}
+
+test "a site that makes no sense stops the server, which says why" {
+  plot = `{"name": "a", "tube_m": 5}`
+  (file, reason) = each(
+    (`{"chambers": []}`, "1 to 64 chambers"),
+    ("\{\"chambers\": [{plot}, {plot}]}", "two chambers with one name"),
+    (`{"chambers": [{"name": "a,b", "tube_m": 5}]}`, "a-z"),
+    (`{"chambers": [{"name": "a", "tube_m": 0}]}`, "tube_m"),
+    (`{"chambers": [{"name": "a", "tube_m": 5, "volume_ml": 1000}]}`, "5 cm tall"),
+    (`{"chambers": [{"name": "a", "tube_m": 5, "lid_limit": 60}]}`, "lid_limit"),
+  )
+  scenarios.run(main, autostart: false, files: [("site.json", file)], () => {
+    ran = scenarios.run_command("--listen 127.0.0.1:8090 --site site.json")
+    expect ran.exit_code == 2
+    expect ran.stderr.contains(reason)
   })
 }

@@ -1,11 +1,14 @@
 // The field site: its chambers, their tubes and the weather. None of it changes while the server
 // runs.
+import json { Json }
 import ./rejection { Rejection }
 
-pub type Name = Text where is_name(it), "must be 1 to 32 of a-z, 0-9 and -"
+pub type Name = Text where is_name(it), "must be 1 to 32 of a-z, 0-9 and -, and not begin with -"
 
 fn is_name(text: Str) -> Bool {
-  1 <= text.size <= 32 and text.bytes.all(c => c is 'a'..='z' | '0'..='9' | '-')
+  1 <= text.size <= 32
+    and not text.starts_with("-")
+    and text.bytes.all(c => c is 'a'..='z' | '0'..='9' | '-')
 }
 
 pub type Milliliters = Int where 100 <= it <= 1_000_000
@@ -20,7 +23,7 @@ pub data Chamber {
   volume_ml: Milliliters = 4_000,
   area_cm2: SquareCentimeters = 318,
   lid_limit_s: LidSeconds = 300,
-}
+} where volume_ml >= 5 * area_cm2, "must be at least 5 cm tall"
 
 // The pump draws 1.5 liters a minute through tubes with a 4 mm bore.
 const meters_per_second = 2
@@ -31,10 +34,18 @@ pub fn Chamber.delay(self) -> Int { @tube_m.ceil_div(meters_per_second) }
 pub type Celsius = F64 where -50.0 <= it <= 60.0
 pub type Kilopascals = F64 where 50.0 <= it <= 110.0
 
-pub data Site {
+const max_chambers = 64
+
+pub data Site is Json {
   chambers: List<Chamber>,
   temperature_c: Celsius = 20.0,
   pressure_kpa: Kilopascals = 101.325,
+}
+  where 1 <= chambers.size <= max_chambers, "must have 1 to 64 chambers",
+    has_distinct_names(chambers), "can't have two chambers with one name"
+
+fn has_distinct_names(chambers: [Chamber]) -> Bool {
+  chambers.all(chamber => chambers.count(other => other.name == chamber.name) == 1)
 }
 
 const gas_constant = 8.314462618  // J/(mol K)
