@@ -1,0 +1,124 @@
+// Lets callers do anything at all, while an observer checks the rules from what the protocol shows.
+import ./caller { demo_state, field, send }
+import ./site { Chamber }
+
+// Each one's clearing time is a second for every two meters, and twenty more.
+table Place | tube_m: Int | limit: Int | clearing: Int {
+  near      | 1           | 90         | 21
+  mid       | 25          | 40         | 33
+  far       | 90          | 120        | 65
+}
+
+type Seconds = Int where 1 <= it <= 130
+
+type Act =
+  | valve(Place, Bool)
+  | pump(Bool)
+  | shut(Place, Seconds?)
+  | open(Place)
+  | round(Place, Place, Seconds)
+  | cancel(Bool)
+  | wait(Seconds)
+
+type Observer {
+  state: State,
+  feeders: List<Text> = [],  // For each second so far, a chamber's name or "-".
+  seconds_shut: List<Int> = [0, 0, 0],
+}
+
+fn Observer.new() -> Observer {
+  chambers = Place.all.map(place => Chamber {
+    name: place.name,
+    tube_m: place.tube_m,
+    lid_limit_s: place.limit,
+  })
+
+  Observer { state: State(Site { chambers }, has_manual_clock: true) }
+}
+
+fn Observer.ask(edit self, line: Str) -> Text { send(edit @state, line) }
+
+fn Observer.act(edit self, act: Act) {
+  _ = @ask(match act {
+    :valve(place, is_open) => "VALVE {place.name} {if is_open { "OPEN" } else { "CLOSE" }}"
+    :pump(is_on) => "PUMP {if is_on { "ON" } else { "OFF" }}"
+    :shut(place, none) => "LID {place.name} CLOSE"
+    :shut(place, some(seconds)) => "LID {place.name} CLOSE {seconds}"
+    :open(place) => "LID {place.name} OPEN"
+    :round(first, second, seconds) => "ROUND {first.name},{second.name} {seconds} EVERY 100"
+    :cancel(is_first) => "CANCEL {if is_first { 1 } else { 2 }}"
+    :wait(seconds) => return @watch(seconds)
+  })
+
+  expect not @ask("STATUS").contains("valve=- pump=on")
+}
+
+fn Observer.watch(edit self, seconds: Int) {
+  for _ in 0..seconds {
+    @state.advance(1)
+    status = @ask("STATUS")
+    expect not status.contains("valve=- pump=on")
+    @feeders.push(if field(status, "pump") == "on" { field(status, "valve") } else { "-" })
+
+    // A lid that's seen shut now will be shut for the coming second.
+    lids = @ask("CHAMBERS")
+    for at, place in Place.all {
+      @seconds_shut[at] = if lids.contains("{place.name} lid=shut") {
+        @seconds_shut[at] + 1
+      } else {
+        0
+      }
+
+      expect @seconds_shut[at] <= place.limit
+    }
+  }
+}
+
+fn Observer.check_result(edit self, id: Int) {
+  result = @ask("RESULT {id}")
+  place = Place.from_name(result.words().list()[2]) else panic("no chamber in {result}")
+  (shut, opened) = (whole(field(result, "shut")), whole(field(result, "opened")))
+  expect 0 <= opened - shut <= place.limit
+
+  samples = @ask("SAMPLES {id}")
+  for line in samples.lines()[1..] {
+    at = whole(line.cut(' ').0)
+    expect @feeders[at - place.clearing..at].all(feeder => feeder == place.name)
+    expect shut < at - place.tube_m.ceil_div(2) <= opened
+  }
+}
+
+fn whole(text: Str) -> Int { text.to_int() else panic("{text} isn't a whole number") }
+
+test "whatever callers do, the rules hold and every closure gets its result" (
+  acts: [(Act, Act, Seconds); 8],
+) {
+  var observer = Observer()
+  for (first, second, seconds) in acts {
+    observer.act(first)
+    observer.act(second)
+    observer.watch(seconds)
+  }
+
+  // With the rounds gone, the longest limit and the longest tube are enough to finish.
+  for id in 1..=16 { _ = observer.ask("CANCEL {id}") }
+  observer.watch(120 + 45)
+  for id in 1..=observer.state.sampler.closure_count { observer.check_result(id) }
+}
+
+type Word = Int where 0 <= it < vocabulary.size
+
+const vocabulary: List<Text> = [
+  "STATUS", "CHAMBERS", "VALVE", "PUMP", "LID", "PLOT", "ROUND", "ROUNDS", "CANCEL", "RESULT",
+  "RESULTS", "SAMPLES", "ADVANCE", "OPEN", "CLOSE", "ON", "OFF", "FLUX", "LEAK", "WIND", "IN",
+  "EVERY", "TIMES", "p1", "*", "0", "1", "-1", "nan", "9223372036854775807", "9223372036854775808",
+]
+
+test "any line gets a reply" (words: List<Word>, bytes: List<u8>) {
+  var state = demo_state()
+  line = words.map(word => vocabulary[word]).join(" ")
+  for request in [line, "{line} {bytes.utf8_lossy()}"] {
+    reply = send(edit state, request)
+    expect reply.starts_with("OK") or reply.starts_with("ERR ")
+  }
+}
