@@ -35,6 +35,9 @@ pub fn State.advance(edit self, seconds: Int) {
 
 // Plays one second.
 fn State.tick(edit self) {
+  // The sampler judges its samples by what the valves and the pump really did.
+  claim @sampler.feed.history == old @sampler.feed.history + [@manifold.feeder()]
+
   @scheduler.step(edit @manifold, edit @sampler)
   feeder = @manifold.feeder()
   @air.tick(feeder, index => @sampler.stations[index].is_shut(@sampler.now))
