@@ -18,3 +18,24 @@
 4. No lid stays shut past its limit, whatever callers do or forget to do.
 5. Every closure gets exactly one result.
 6. A rate with no flag can be trusted: it's close to what the soil really gave off.
+
+## Other rules that a user would notice
+- The instrument starts with every lid open, and the pump drawing from the first chamber.
+- Outdoor air has 420 ppm. The plots start with fluxes of 2, 2.5 and so on to 5.5, and then repeat.
+- A lid stays open for 30 s between closures, and until its last closure has its result.
+- Several lids may be shut at once. Shutting one by hand doesn't switch the valve to it.
+- Stopping the pump, even for a second, starts the clearing time again.
+- A round that's longer than the limit of any of its lids is refused, as is one that names a chamber
+  twice.
+- One round runs at a time, and the one that has been due longest goes first. It waits for closures
+  in progress, and no lid may be shut by hand while a round is due.
+- While a round runs, callers can't work the valves or the pump. Anyone may always open a lid, and
+  the round then moves on.
+- A round starts the pump if it has to, and leaves it drawing from the last chamber.
+- A repeating round that overruns is due again as it ends, and doesn't make up the starts it missed.
+- Canceling a round opens the lid that it had shut, and that closure still gets a result.
+- Up to 100 rounds may be scheduled, with `IN` and `EVERY` of up to 366 days.
+- The latest 100,000 results are kept, and the samples of the latest 500.
+- A site's chamber has to be at least 5 cm tall, holding 0.1 to 1,000 L over 10 to 10,000 cm². The
+  weather may be from -50 to 60 °C, and from 50 to 110 kPa.
+- A line has at most 4,096 bytes, and a caller that's silent for two hours is disconnected.

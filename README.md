@@ -1,6 +1,108 @@
 # Soil chamber gas sampler
 
-A TCP server that plays a set of soil chambers, joined by long tubes to one gas analyzer.
+A TCP server that plays a set of soil chambers, joined by long tubes to one CO2 analyzer. Callers
+schedule rounds, move lids and switch valves. The server carries the air down each tube, with delay
+and mixing, fits the rise under each shut lid, and gives a rate, flagging leaks and poor fits.
 
     stet build
-    tmp/main --listen 127.0.0.1:7700
+    tmp/main --listen 127.0.0.1:7700 --speed 0
+
+`--speed N` plays N of the instrument's seconds in each real one, up to 3600, and is 1 by default.
+At 0, time moves only by `ADVANCE`, and a session always gives the same replies. There's no sign-in,
+so anyone who can reach the address can work the instrument. Nothing is saved when it stops.
+
+Connect with any line client, and type what follows each `>`:
+
+    > PLOT p2 LEAK 40
+    OK
+    > PLOT p3 WIND 20
+    OK
+    > ROUND p1,p2,p3,p8 120
+    OK 1
+    > ADVANCE 100
+    OK 100
+    > STATUS
+    OK time=100 valve=p1 pump=on air=clear ppm=445.844 round=1
+    > ADVANCE 800
+    OK 900
+    > RESULTS
+    OK 4
+    1 p1 shut=25 opened=145 samples=101 flux=1.991 error=0.015 loss=1.4 r2=0.9998 flags=-
+    2 p2 shut=176 opened=296 samples=98 flux=2.459 error=0.026 loss=40.4 r2=0.9996 flags=leak
+    3 p3 shut=334 opened=454 samples=98 flux=3.835 error=1.915 loss=24.3 r2=0.8838 flags=poor
+    4 p8 shut=532 opened=652 samples=98 flux=5.522 error=0.020 loss=2.1 r2=1.0000 flags=-
+
+The true fluxes were 2, 2.5, 3 and 5.5.
+
+## The protocol
+A request is one line. The reply is `OK …` or `ERR word explanation`, and a listing is `OK n`
+followed by n lines. A rejected request changes nothing. A line that isn't a command, even an empty
+one, also closes the connection. Times are in the instrument's seconds, from its start.
+
+| Request | What it does |
+|-|-|
+| `STATUS` | Shows the time, the open valve, the pump, whether the line is `clear` or `stale`, the analyzer's reading and the running round |
+| `CHAMBERS` | Lists the chambers, each with its lid `open`, `shut` or `airing` |
+| `VALVE name OPEN` | Switches to this chamber, closing the valve that was open |
+| `VALVE name CLOSE` | Closes it. That's refused while the pump draws through it |
+| `PUMP ON`, `PUMP OFF` | Starting is refused while every valve is closed |
+| `LID name CLOSE [seconds]` | Begins a closure and returns its id. The lid opens by itself after that long, or at its limit |
+| `LID name OPEN` | Opens it now |
+| `ROUND names seconds [IN s] [EVERY s] [TIMES n]` | Schedules a round and returns its id. For each chamber in `a,b,c`, or `*` for all, it switches the valve, clears the line, shuts the lid for that long and drains the tube. `EVERY` without `TIMES` repeats until it's canceled |
+| `ROUNDS`, `CANCEL id` | Lists the unfinished rounds, or drops one |
+| `RESULT id` | Shows a closure's result, or `pending` |
+| `RESULTS [after]` | Lists up to 100 closures, in order of id |
+| `SAMPLES id` | Lists the time and ppm of each reading that entered a closure's fit |
+| `PLOT name` | Shows the truth about a plot, which the fit never sees |
+| `PLOT name FLUX x` | Sets what its soil gives off, from -100 to 100 µmol/m²/s |
+| `PLOT name LEAK x` | Sets how much of its air leaks while it's shut, from 0 to 1000% a minute |
+| `PLOT name WIND x` | Sets the size of its gusts, from 0 to 100 ppm |
+| `ADVANCE seconds` | At speed 0, plays up to a day |
+
+## Results
+A reading enters a fit only once its chamber has fed the analyzer, without a break, for its tube's
+delay (a second for every 2 m) and 20 s more. The readings are moved back by that delay, so on a long
+tube they go on arriving after the lid opens. Air from a closure's first 15 s is left out, and so is
+any from its last 8 s that was still in the tube when the lid opened. The fit is a rise that may level
+off, and the rate comes from its slope at the moment that the lid shut.
+
+`flux` is in µmol/m²/s, and `error` is its standard error. `loss` is how fast the chamber lost its
+air, in percent a minute, of which the soil accounts for about 2.
+
+| Flag | Meaning |
+|-|-|
+| `leak` | The loss is over 10, and over three of its own standard errors. The rate allows for it |
+| `poor` | The error is 3% of the flux or more, as with gusts, a short closure or hardly any rise |
+| `few` | There were under 10 samples, so there's no rate |
+
+## Your own site
+There are eight built-in chambers, p1 to p8. `--site FILE` replaces them with up to 64:
+
+    {
+      "temperature_c": 8.5,
+      "pressure_kpa": 92,
+      "chambers": [
+        {"name": "bog", "tube_m": 75, "volume_ml": 20000, "area_cm2": 1000, "lid_limit_s": 600},
+        {"name": "ridge", "tube_m": 12}
+      ]
+    }
+
+A chamber needs only a name and a tube, of up to 200 m. The defaults are 20 °C, 101.325 kPa, 4000 mL,
+318 cm² and a limit of 300 s, which may be raised to 3600.
+
+## What's proved
+These hold for any sequence of commands and rounds.
+- At most one valve is open, and exactly one whenever the pump runs. So the pump never pulls against
+  closed valves.
+- Each sample in a closure was taken after its own chamber, and no other, had fed the analyzer for
+  the whole clearing time. That this time is long enough is only tested.
+- No lid stays shut for more of the instrument's seconds than its limit. Keeping those seconds in
+  step with real time is only tested.
+
+## What's only tested
+- For every length of tube, the clearing time leaves under a thousandth of the old air.
+- Every closure gets a result, which is fitted from all of its samples and no others. That none gets
+  two is checked as each one is logged.
+- A rate with no flag is within 10% of the soil's true flux, over a grid of fluxes, leaks, gusts,
+  tubes and times. The readings are noisy, so this is very likely and not certain.
+- The air's physics, the fit, the flags, the scheduling of rounds and the protocol.
