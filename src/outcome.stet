@@ -61,6 +61,13 @@ fn to_rate(found: Fit, rise_per_flux: F64) -> Rate {
 }
 
 pub fn Outcome.flags(self) -> List<Flag> {
+  // The limits are written out as README.md gives them, so that a constant can't drift from it.
+  claim result.has(:few) == (@rate is none)
+  claim result.has(:leak)
+    == (@rate is some(rate) and rate.loss > 10.0 and rate.loss > 3.0 * rate.loss_error)
+  claim result.has(:poor)
+    == (@rate is some(rate) and not (rate.flux_error < 0.03 * rate.flux.abs()))
+
   rate = @rate else return [:few]
   var flags = List<Flag>()
   if rate.is_leaking() { flags.push(:leak) }

@@ -59,6 +59,44 @@ test "a leak is flagged and measured, and the rate allows for it" {
   expect outcome.rate is some(rate) and rate.loss.is_near(41.8, 2.0)
 }
 
+// At this loss the slope falls by 3% a second, so a rate shows when the fit takes the lid to have
+// shut.
+test "readings are moved back to the very second, however long the tube" {
+  outcome = measure(Trial { flux: 100.0, leak: 180.0, tube_m: each(1, 2, 3, 60, 200) })
+  expect outcome.has_flux(100.0, 0.01)
+}
+
+const sound_rate = Rate { flux: 100.0, flux_error: 0.0, loss: 2.0, loss_error: 0.0, r_squared: 1.0 }
+
+fn flags_of(rate: Rate) -> List<Flag> {
+  Outcome { id: 1, chamber: 0, shut_at: 0, opened_at: 120, sample_count: 98, rate }.flags()
+}
+
+test "a leak is a loss of over 10, and of over three standard errors" {
+  expect flags_of(Rate { ..sound_rate, loss: 10.0 }) == []
+  expect flags_of(Rate { ..sound_rate, loss: 10.001 }) == [:leak]
+  expect flags_of(Rate { ..sound_rate, loss: 30.0, loss_error: 10.0 }) == []
+  expect flags_of(Rate { ..sound_rate, loss: 30.0, loss_error: 9.999 }) == [:leak]
+}
+
+test "a fit is poor once its error is 3% of the flux, for uptake too" {
+  flux = each(100.0, -100.0)
+  expect flags_of(Rate { ..sound_rate, flux, flux_error: 2.999 }) == []
+  expect flags_of(Rate { ..sound_rate, flux, flux_error: 3.0 }) == [:poor]
+}
+
+test "a rate of zero, or one that isn't a number, is poor" {
+  expect flags_of(Rate { ..sound_rate, flux: each(0.0, F64.nan()) }) == [:poor]
+  expect flags_of(Rate { ..sound_rate, flux_error: F64.nan() }) == [:poor]
+}
+
+// The limits above only mean what they say if the errors are in the same units as their numbers.
+test "a rate's numbers and their errors are converted alike" {
+  found = Fit { slope: 3.0, slope_error: 0.25, loss: 0.5, loss_error: 0.125, r_squared: 0.75 }
+  expect to_rate(found, 0.5)
+    == Rate { flux: 6.0, flux_error: 0.5, loss: 3_000.0, loss_error: 750.0, r_squared: 0.75 }
+}
+
 test "gusts, still soil, a gaping leak or a short closure make a poor fit" {
   trial =
     each(Trial { wind: 20.0 }, Trial { flux: 0.0 }, Trial { leak: 1_000.0 }, Trial { seconds: 40 })
