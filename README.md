@@ -72,8 +72,12 @@ air, in percent a minute, of which the soil accounts for about 2.
 | Flag | Meaning |
 |-|-|
 | `leak` | The loss is over 10, and over three of its own standard errors. The rate allows for it |
-| `poor` | The error is 3% of the flux or more, as with gusts, a short closure or hardly any rise |
+| `poor` | The error is 3% of the flux or more, as with gusts, a short closure or hardly any rise. Or the doubt is 5% or more |
 | `few` | There were under 10 samples, so there's no rate |
+
+The doubt catches errors that leave no scatter. Followed back to the lid's shutting, the fitted curve
+should begin at outdoor air, and the doubt is how far off the flux may be if it doesn't. That happens
+when a closure was only seen near its end, or began with the last one's air still in the chamber.
 
 ## Your own site
 There are eight built-in chambers, p1 to p8. `--site FILE` replaces them with up to 64:

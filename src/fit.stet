@@ -17,6 +17,7 @@ pub data Point { seconds: F64, ppm: F64 }
 
 // Each error is one standard error.
 pub data Fit {
+  start: F64,  // ppm
   slope: F64,  // ppm per second
   slope_error: F64,
   loss: F64,        // per second
@@ -41,6 +42,7 @@ pub fn fit_rise(points: [Point]) -> Fit? {
     noise_variance(residuals) / (dot(shape, shape) * dot(bend, bend) - dot(shape, bend).powi(2))
   spread = dot(rise, rise)
   Fit {
+    start: mean(points.map(point => point.ppm - slope * shape_at(point.seconds, loss))),
     slope,
     slope_error: (scale * dot(bend, bend)).sqrt(),
     loss,
@@ -51,6 +53,15 @@ pub fn fit_rise(points: [Point]) -> Fit? {
     },
     r_squared: if spread == 0.0 { 0.0 } else { 1.0 - dot(residuals, residuals) / spread },
   }
+}
+
+// How far off the slope may be, given that the chamber should have begun at `expected_start`. The
+// standard errors can't show this, as they only measure scatter around the curve.
+pub fn Fit.slope_doubt(self, points: [Point], expected_start: F64) -> F64 {
+  // If it really began elsewhere, it was losing that excess at the rate `loss` from the outset. If
+  // it didn't, the curve is bent wrongly, and strayed that far on its way back from the points. A
+  // slope that goes steadily wrong over such a way ends up off by twice its average.
+  (@start - expected_start).abs() * (@loss + mean(points.map(point => 2.0 / point.seconds)))
 }
 
 // The rise after this long, for a slope of 1.
@@ -113,10 +124,12 @@ fn noise_variance(residuals: [F64]) -> F64 {
 }
 
 fn centered(take values: List<F64>) -> List<F64> {
-  mean = values.sum() / F64(values.size)
-  for edit value in values { value -= mean }
+  middle = mean(values)
+  for edit value in values { value -= middle }
   values
 }
+
+fn mean(values: [F64]) -> F64 { values.sum() / F64(values.size) }
 
 fn dot(left: [F64], right: [F64]) -> F64 {
   var total = 0.0

@@ -17,8 +17,24 @@ test "a rise that levels off gives the slope at its start, across a gap too" {
   loss = each(0.0003, 0.01, 0.1)
   points = points_of(13, 200, t => 420.0 + 0.5 / loss * (1.0 - (-loss * t).exp()))
   fit = fitted(points[..each(20, 150)] + points[150..])
+  expect fit.start.is_near(420.0, 0.001)
   expect fit.slope.is_near(0.5, 0.0001)
   expect fit.loss.is_near(loss, loss / 1_000.0)
+}
+
+test "a slope is in doubt by how far from the expected start its curve begins, either way" {
+  points = [Point { seconds: 20.0, ppm: 0.0 }, Point { seconds: 100.0, ppm: 0.0 }]
+  fit = Fit {
+    start: 430.0,
+    slope: 1.0,
+    slope_error: 0.0,
+    loss: 0.01,
+    loss_error: 0.0,
+    r_squared: 1.0,
+  }
+
+  expect fit.slope_doubt(points, 430.0) == 0.0
+  expect fit.slope_doubt(points, each(420.0, 440.0)).is_near(0.1 + (1.0 + 0.2) / 2.0, 1e-9)
 }
 
 test "nine points are too few, and ten are enough" {

@@ -13,13 +13,23 @@ const leak_certainty = 3.0
 // The largest standard error that a good fit may have, as a share of its flux.
 const max_relative_error = 0.03
 
+// The same for its doubt, which shows the errors that leave no scatter.
+const max_relative_doubt = 0.05
+
 pub type Flag =
   | few   // There were too few samples to fit.
   | leak  // The rise leveled off faster than the soil can explain.
   | poor  // The samples don't pin the rate down.
 
 // A flux is in µmol per m² per second, and a loss in percent of the chamber's air per minute.
-pub data Rate { flux: F64, flux_error: F64, loss: F64, loss_error: F64, r_squared: F64 }
+pub data Rate {
+  flux: F64,
+  flux_error: F64,
+  flux_doubt: F64,  // How far off it may be because the curve doesn't lead back to outdoor air.
+  loss: F64,
+  loss_error: F64,
+  r_squared: F64,
+}
 
 pub data Outcome {
   id: ClosureId,
@@ -40,20 +50,25 @@ pub fn assess(closure: Closure, site: Site) -> Outcome {
     ppm: F64(sample.ppb) / 1_000.0,
   })
 
+  rate = fit.fit_rise(points).map(
+    found => to_rate(found, found.slope_doubt(points, air.outdoor_ppm), site.rise_per_flux(chamber))
+  )
+
   Outcome {
     id: closure.id,
     chamber: closure.chamber,
     shut_at: closure.shut_at,
     opened_at: closure.opens_at,
     sample_count: points.size,
-    rate: fit.fit_rise(points).map(found => to_rate(found, site.rise_per_flux(chamber))),
+    rate,
   }
 }
 
-fn to_rate(found: Fit, rise_per_flux: F64) -> Rate {
+fn to_rate(found: Fit, slope_doubt: F64, rise_per_flux: F64) -> Rate {
   Rate {
     flux: found.slope / rise_per_flux,
     flux_error: found.slope_error / rise_per_flux,
+    flux_doubt: slope_doubt / rise_per_flux,
     loss: found.loss * 60.0 * 100.0,
     loss_error: found.loss_error * 60.0 * 100.0,
     r_squared: found.r_squared,
@@ -66,7 +81,9 @@ pub fn Outcome.flags(self) -> List<Flag> {
   claim result.has(:leak)
     == (@rate is some(rate) and rate.loss > 10.0 and rate.loss > 3.0 * rate.loss_error)
   claim result.has(:poor)
-    == (@rate is some(rate) and not (rate.flux_error < 0.03 * rate.flux.abs()))
+    == (@rate is some(rate)
+      and not (rate.flux_error < 0.03 * rate.flux.abs()
+        and rate.flux_doubt < 0.05 * rate.flux.abs()))
 
   rate = @rate else return [:few]
   var flags = List<Flag>()
@@ -80,4 +97,6 @@ fn Rate.is_leaking(self) -> Bool {
 }
 
 // A flat trace never passes, since still soil can't be told from a chamber with a gaping leak.
-fn Rate.is_precise(self) -> Bool { @flux_error < max_relative_error * @flux.abs() }
+fn Rate.is_precise(self) -> Bool {
+  @flux_error < max_relative_error * @flux.abs() and @flux_doubt < max_relative_doubt * @flux.abs()
+}

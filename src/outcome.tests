@@ -1,4 +1,5 @@
 import ./air { Air, Flux, Leak, Wind }
+import ./caller { demo_state, field, number, send, send_all }
 import ./sampler { Sampler }
 import ./site { Chamber, LidSeconds, TubeMeters }
 
@@ -66,7 +67,14 @@ test "readings are moved back to the very second, however long the tube" {
   expect outcome.has_flux(100.0, 0.01)
 }
 
-const sound_rate = Rate { flux: 100.0, flux_error: 0.0, loss: 2.0, loss_error: 0.0, r_squared: 1.0 }
+const sound_rate = Rate {
+  flux: 100.0,
+  flux_error: 0.0,
+  flux_doubt: 0.0,
+  loss: 2.0,
+  loss_error: 0.0,
+  r_squared: 1.0,
+}
 
 fn flags_of(rate: Rate) -> List<Flag> {
   Outcome { id: 1, chamber: 0, shut_at: 0, opened_at: 120, sample_count: 98, rate }.flags()
@@ -79,10 +87,12 @@ test "a leak is a loss of over 10, and of over three standard errors" {
   expect flags_of(Rate { ..sound_rate, loss: 30.0, loss_error: 9.999 }) == [:leak]
 }
 
-test "a fit is poor once its error is 3% of the flux, for uptake too" {
+test "a fit is poor once its error is 3% of the flux or its doubt is 5%, for uptake too" {
   flux = each(100.0, -100.0)
   expect flags_of(Rate { ..sound_rate, flux, flux_error: 2.999 }) == []
   expect flags_of(Rate { ..sound_rate, flux, flux_error: 3.0 }) == [:poor]
+  expect flags_of(Rate { ..sound_rate, flux, flux_doubt: 4.999 }) == []
+  expect flags_of(Rate { ..sound_rate, flux, flux_doubt: 5.0 }) == [:poor]
 }
 
 test "a rate of zero, or one that isn't a number, is poor" {
@@ -92,9 +102,23 @@ test "a rate of zero, or one that isn't a number, is poor" {
 
 // The limits above only mean what they say if the errors are in the same units as their numbers.
 test "a rate's numbers and their errors are converted alike" {
-  found = Fit { slope: 3.0, slope_error: 0.25, loss: 0.5, loss_error: 0.125, r_squared: 0.75 }
-  expect to_rate(found, 0.5)
-    == Rate { flux: 6.0, flux_error: 0.5, loss: 3_000.0, loss_error: 750.0, r_squared: 0.75 }
+  found = Fit {
+    start: 420.0,
+    slope: 3.0,
+    slope_error: 0.25,
+    loss: 0.5,
+    loss_error: 0.125,
+    r_squared: 0.75,
+  }
+
+  expect to_rate(found, 1.0, 0.5) == Rate {
+    flux: 6.0,
+    flux_error: 0.5,
+    flux_doubt: 2.0,
+    loss: 3_000.0,
+    loss_error: 750.0,
+    r_squared: 0.75,
+  }
 }
 
 test "gusts, still soil, a gaping leak or a short closure make a poor fit" {
@@ -131,4 +155,53 @@ test "a rate with no flag is within a tenth of the truth, and most ordinary clos
   }
 
   expect trusted > 60
+}
+
+// The trace of p1's air that's left after clearing bends these 33 samples, and the bend is followed
+// back over four minutes. The rates come out 7% high on average, with errors of under 3%.
+test "a closure that's only seen near its end is flagged if its rate is far off" {
+  var state = demo_state(), far_off = 0
+  send_all(edit state, ["PLOT p2 FLUX 60"])
+  for id in 1..=200 {
+    send_all(edit state, [
+      "LID p2 CLOSE", "ADVANCE 240", "VALVE p2 OPEN", "ADVANCE 300", "VALVE p1 OPEN",
+    ])
+    result = send(edit state, "RESULT {id}")
+    if number(result, "flux").is_near(60.0, 6.0) { continue }
+    expect (result, field(result, "flags")) == (result, "poor")
+    far_off += 1
+  }
+
+  expect far_off > 0
+}
+
+test "a closure that's seen late has no flag if its samples are enough" {
+  var state = demo_state()
+  send_all(edit state, [
+    "PLOT p2 FLUX 10", "LID p2 CLOSE", "ADVANCE 120", "VALVE p2 OPEN", "ADVANCE 300",
+  ])
+  result = send(edit state, "RESULT 1")
+  expect field(result, "flags") == "-" and number(result, "flux").is_near(10.0, 0.2)
+}
+
+// Airing leaves 40 ppm of the first closure, and losing those hides a part of the second's rise.
+test "a closure that begins with the last one's air still in the chamber is poor" {
+  var state = demo_state()
+  send_all(edit state, ["PLOT p1 FLUX 100", "LID p1 CLOSE", "ADVANCE 330"])
+  send_all(edit state, ["PLOT p1 FLUX 0.2", "LID p1 CLOSE", "ADVANCE 301"])
+  result = send(edit state, "RESULT 2")
+  expect number(result, "flux") < 0.18 and number(result, "error") < 0.005
+  expect field(result, "flags") == "poor"
+}
+
+test "closures of one plot that follow each other as closely as they may have no flag" {
+  var state = demo_state()
+  send_all(edit state, [
+    "PLOT p1 FLUX {each(2, 100)}",
+    "ROUND p1 {each(120, 300)} TIMES 5",
+    "ADVANCE 2000",
+  ])
+  for id in 1..=5 {
+    expect field(send(edit state, "RESULT {id}"), "flags") == "-"
+  }
 }
