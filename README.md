@@ -107,6 +107,7 @@ These hold for any sequence of commands and rounds.
 - For every length of tube, the clearing time leaves under a thousandth of the old air.
 - Every closure gets a result, which is fitted from all of its samples and no others. That none gets
   two is checked as each one is logged.
-- A rate with no flag is within 10% of the soil's true flux, over a grid of fluxes, leaks, gusts,
-  tubes and times. The readings are noisy, so this is very likely and not certain.
+- A rate with no flag is within 10% of the soil's true flux, over thousands of random closures.
+  They vary the chambers, weather, fluxes, leaks, gusts and times, what came before, and how much of
+  the closure the analyzer missed. The readings are noisy, so this is very likely and not certain.
 - The air's physics, the fit, the flags, the scheduling of rounds and the protocol.

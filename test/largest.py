@@ -1,52 +1,15 @@
 #!/usr/bin/env python3
 """Runs the built server on the largest site, with the longest closures and many callers."""
-import contextlib
-import json
-import os
-import socket
-import subprocess
 import time
 
-PORT = int(os.environ["PORT"])
+from client import Caller, fields, serve
+
 NAMES = [f"{n:032}" for n in range(64)]
 
 
-@contextlib.contextmanager
 def server(speed, tube_m):
     chambers = [{"name": name, "tube_m": tube_m, "lid_limit_s": 3600} for name in NAMES]
-    with open("site.json", "w") as file:
-        json.dump({"chambers": chambers}, file)
-    options = ["--listen", f"127.0.0.1:{PORT}", "--site", "site.json", "--speed", str(speed)]
-    process = subprocess.Popen([os.environ["PROGRAM"], *options], stdout=subprocess.PIPE)
-    try:
-        assert process.stdout.readline().startswith(b"listening")
-        yield
-        process.terminate()
-        assert process.wait(20) == 0
-    finally:
-        process.kill()
-
-
-class Caller:
-    def __init__(self):
-        self.file = socket.create_connection(("127.0.0.1", PORT), timeout=60).makefile("rw")
-
-    def ask_all(self, requests):
-        self.file.write("".join(f"{request}\n" for request in requests))
-        self.file.flush()
-        replies = [self.file.readline().strip() for _ in requests]
-        assert all(reply.startswith("OK") for reply in replies), replies
-        return [reply[3:] for reply in replies]
-
-    def ask(self, request):
-        return self.ask_all([request])[0]
-
-    def listing(self, request):
-        return [self.file.readline().strip() for _ in range(int(self.ask(request)))]
-
-
-def fields(line):
-    return dict(word.split("=") for word in line.split() if "=" in word)
+    return serve({"chambers": chambers}, speed)
 
 
 def longest_round():
