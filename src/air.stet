@@ -19,11 +19,18 @@ pub type Flux = F64 where -100.0 <= it <= 100.0  // µmol per m² per second. Be
 pub type Leak = F64 where 0.0 <= it <= 1_000.0   // Percent of a shut chamber's air per minute.
 pub type Wind = F64 where 0.0 <= it <= 100.0     // The standard deviation of gusts, in ppm.
 
+// What has really happened to a plot, counted for the proofs at the places where it happens.
+pub spec data Tally {
+  seconds_shut: Int = 0,  // How many of the latest seconds it has spent shut, without a break.
+  parcels_drawn: Int = 0,
+}
+
 pub type Plot {
   pub flux: Flux,
   pub leak: Leak = 0.0,
   pub wind: Wind = 0.0,
   pub readonly ppm: F64 = outdoor_ppm,
+  pub readonly tally: ProofOnly<Tally> = proof_only(Tally {}),
   rise_per_flux: F64,
 
   // A parcel for each second of pumping, the nearest to the analyzer first. It stands still while
@@ -41,6 +48,8 @@ fn Plot.breathe(edit self, is_shut: Bool) {
 
   // Uptake stops when none is left.
   @ppm = max(balance + (@ppm - balance) * (-exchange).exp(), 0.0)
+  @tally =
+    proof_only(Tally { ..@tally, seconds_shut: if is_shut { @tally.seconds_shut + 1 } else { 0 } })
 }
 
 // Draws a parcel into the tube, and returns the one that comes out of its far end.
@@ -48,6 +57,7 @@ fn Plot.pump(edit self, gust: F64) -> F64 {
   @tube.push(max(@ppm + gust * @wind, 0.0))
   arriving = @tube.remove(0)
   mix(edit @tube)
+  @tally = proof_only(Tally { ..@tally, parcels_drawn: @tally.parcels_drawn + 1 })
   arriving
 }
 

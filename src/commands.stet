@@ -13,20 +13,20 @@ pub fn run(edit state: State, command: Command) -> Text {
     :close_valve(name) => state.manifold.close(state.site.find(name))
     :start_pump => state.manifold.start_pump()
     :stop_pump => state.manifold.stop_pump()
-    :open_lid(name) => state.sampler.open_lid(state.site.find(name))
+    :open_lid(name) => state.open_lid(state.site.find(name))
     :shut_lid(name, seconds) => {
       index = state.site.find(name)
-      id = state.sampler.shut_lid(index, seconds else state.site.chambers[index].lid_limit_s)
+      id = state.shut_lid(index, seconds else state.site.chambers[index].lid_limit_s)
       return "OK {id}"
     }
-    :set_flux(name, flux) => state.air.plots[state.site.find(name)].flux = flux
-    :set_leak(name, leak) => state.air.plots[state.site.find(name)].leak = leak
-    :set_wind(name, wind) => state.air.plots[state.site.find(name)].wind = wind
+    :set_flux(name, flux) => state.set_flux(state.site.find(name), flux)
+    :set_leak(name, leak) => state.set_leak(state.site.find(name), leak)
+    :set_wind(name, wind) => state.set_wind(state.site.find(name), wind)
     :schedule(names, seconds, timing) => {
       chambers = find_chambers(state.site, names)
       return "OK {state.scheduler.add(state.site, state.sampler.now, chambers, seconds, timing)}"
     }
-    :cancel(id) => state.scheduler.cancel(edit state.sampler, id)
+    :cancel(id) => state.cancel_round(id)
     :advance(seconds) => {
       if not state.has_manual_clock { fail Rejection.clock }
       state.advance(seconds)

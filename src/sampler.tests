@@ -1,4 +1,4 @@
-import ./caller { demo_state, field, send, send_all }
+import ./caller { demo_state, field, number, send, send_all }
 import ./state { State }
 
 fn lid_of_p1(edit state: State) -> Text { field(send(edit state, "CHAMBERS").lines()[1], "lid") }
@@ -11,6 +11,19 @@ test "a lid opens by itself, after the time that was asked for or at its limit" 
   expect lid_of_p1(edit state) == "shut"
   state.advance(1)
   expect lid_of_p1(edit state) == "airing"
+}
+
+test "a plot's air is let out at the limit, though its tube has yet to drain" {
+  var state = demo_state()
+  send_all(edit state, ["VALVE p8 OPEN", "LID p8 CLOSE", "ADVANCE 299"])
+  var ppm = List<F64>()
+  for _ in 299..=301 {
+    ppm.push(number(send(edit state, "PLOT p8"), "ppm"))
+    state.advance(1)
+  }
+
+  expect ppm[0] < ppm[1] and ppm[2] < ppm[1]
+  expect send(edit state, "RESULT 1") == "OK 1 p8 pending"
 }
 
 test "a lid can't be kept shut by asking for too long, by asking again or by blinking" {

@@ -1,13 +1,13 @@
 // The state that all connections share. A change runs on a draft, so one that fails or panics
 // leaves the state as it was.
 import shared_state { SharedState, Visitor }
-import ./air { Air }
+import ./air { Air, Flux, Leak, Wind }
 import ./logbook { Logbook }
 import ./manifold { Manifold }
 import ./outcome
-import ./rounds { Scheduler }
-import ./sampler { Sampler }
-import ./site { Site }
+import ./rounds { RoundId, Scheduler }
+import ./sampler { ClosureId, Sampler }
+import ./site { ChamberIndex, LidSeconds, Site }
 
 pub shared port Shared = SharedState<State>
 
@@ -15,11 +15,24 @@ pub type State {
   pub readonly site: Site,
   pub readonly has_manual_clock: Bool,
   pub manifold: Manifold = Manifold(),
-  pub sampler: Sampler,
-  pub air: Air,
+  pub readonly sampler: Sampler,
+  pub readonly air: Air,
   pub scheduler: Scheduler = Scheduler(),
   pub logbook: Logbook = Logbook(),
 }
+  // The sampler and the air both have the site's chambers.
+  claim @sampler.stations.size == @site.chambers.size and @air.plots.size == @site.chambers.size
+  claim every index, station in @sampler.stations { station.chamber == @site.chambers[index] }
+
+  // The lid that the air feels is the one that the sampler works, so it's never shut past its
+  // limit.
+  claim every index, plot in @air.plots {
+    plot.tally.seconds_shut == @sampler.stations[index].seconds_shut
+  }
+
+  claim every index, plot in @air.plots {
+    plot.tally.seconds_shut <= @site.chambers[index].lid_limit_s
+  }
 
 pub fn State.new(site: Site, has_manual_clock: Bool) -> State {
   State { site, has_manual_clock, sampler: Sampler(site), air: Air(site) }
@@ -29,6 +42,20 @@ pub fn share(state: State) -> SharedState<State> { shared_state.new(state, State
 
 fn State.visit_tables(edit self, edit visitor: Visitor) { @logbook.visit_tables(edit visitor) }
 
+pub fn State.shut_lid(edit self, index: ChamberIndex, seconds: LidSeconds) -> ClosureId {
+  @sampler.shut_lid(index, seconds)
+}
+
+pub fn State.open_lid(edit self, index: ChamberIndex) { @sampler.open_lid(index) }
+
+pub fn State.cancel_round(edit self, id: RoundId) { @scheduler.cancel(edit @sampler, id) }
+
+pub fn State.set_flux(edit self, index: ChamberIndex, flux: Flux) { @air.plots[index].flux = flux }
+
+pub fn State.set_leak(edit self, index: ChamberIndex, leak: Leak) { @air.plots[index].leak = leak }
+
+pub fn State.set_wind(edit self, index: ChamberIndex, wind: Wind) { @air.plots[index].wind = wind }
+
 pub fn State.advance(edit self, seconds: Int) {
   for _ in 0..seconds { @tick() }
 }
@@ -37,6 +64,13 @@ pub fn State.advance(edit self, seconds: Int) {
 fn State.tick(edit self) {
   // The sampler judges its samples by what the valves and the pump really did.
   claim @sampler.feed.history == old @sampler.feed.history + [@manifold.feeder()]
+
+  // Air is drawn from the chamber whose valve is open, if the pump runs, and from no other.
+  claim every index, plot in @air.plots {
+    plot.tally.parcels_drawn
+      == (old @air.plots)[index].tally.parcels_drawn
+        + Int(@manifold.is_pumping and @manifold.open_valve == index)
+  }
 
   @scheduler.step(edit @manifold, edit @sampler)
   feeder = @manifold.feeder()

@@ -1,5 +1,5 @@
 // Lets callers do anything at all, while an observer checks the rules from what the protocol shows.
-import ./caller { demo_state, field, send }
+import ./caller { demo_state, field, number, send }
 import ./site { Chamber }
 
 // Each one's clearing time is a second for every two meters, and twenty more.
@@ -24,6 +24,9 @@ type Observer {
   state: State,
   feeders: List<Text> = [],  // For each second so far, a chamber's name or "-".
   seconds_shut: List<Int> = [0, 0, 0],
+  ppm: List<F64> = [420.0, 420.0, 420.0],
+  // The seconds in which a plot's air rose, as it only does when shut.
+  rises: List<(Place, Int)> = [],
 }
 
 fn Observer.new() -> Observer {
@@ -70,15 +73,21 @@ fn Observer.watch(edit self, seconds: Int) {
       }
 
       expect @seconds_shut[at] <= place.limit
+
+      ppm = number(@ask("PLOT {place.name}"), "ppm")
+      if ppm > @ppm[at] { @rises.push((place, @feeders.size - 1)) }
+      @ppm[at] = ppm
     }
   }
 }
 
-fn Observer.check_result(edit self, id: Int) {
+// Returns how long its lid was shut.
+fn Observer.check_result(edit self, id: Int) -> Int {
   result = @ask("RESULT {id}")
   place = Place.from_name(result.words().list()[2]) else panic("no chamber in {result}")
   (shut, opened) = (whole(field(result, "shut")), whole(field(result, "opened")))
   expect 0 <= opened - shut <= place.limit
+  for second in shut..opened { expect @rises.has((place, second)) }
 
   samples = @ask("SAMPLES {id}")
   for line in samples.lines()[1..] {
@@ -86,6 +95,8 @@ fn Observer.check_result(edit self, id: Int) {
     expect @feeders[at - place.clearing..at].all(feeder => feeder == place.name)
     expect shut < at - place.tube_m.ceil_div(2) <= opened
   }
+
+  opened - shut
 }
 
 fn whole(text: Str) -> Int { text.to_int() else panic("{text} isn't a whole number") }
@@ -103,7 +114,11 @@ test "whatever callers do, the rules hold and every closure gets its result" (
   // With the rounds gone, the longest limit and the longest tube are enough to finish.
   for id in 1..=16 { _ = observer.ask("CANCEL {id}") }
   observer.watch(120 + 45)
-  for id in 1..=observer.state.sampler.closure_count { observer.check_result(id) }
+  var seconds_shut = 0
+  for id in 1..=observer.state.sampler.closure_count { seconds_shut += observer.check_result(id) }
+
+  // The air never felt a shut lid that the results don't account for.
+  expect observer.rises.size == seconds_shut
 }
 
 type Word = Int where 0 <= it < vocabulary.size
