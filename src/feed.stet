@@ -6,7 +6,12 @@ import ./site { Chamber, ChamberIndex }
 const flush_seconds = 20
 
 // How long a chamber has to feed the analyzer before a reading is of its own, fresh air.
-pub fn clearing_seconds(chamber: Chamber) -> Int { chamber.delay() + flush_seconds }
+pub fn clearing_seconds(chamber: Chamber) -> Int {
+  // As README.md gives it: a second for every 2 m of tube, and 20 s more.
+  claim result == (chamber.tube_m + 1) / 2 + 20
+
+  chamber.delay() + flush_seconds
+}
 
 pub type Feed {
   pub readonly source: ChamberIndex? = none,

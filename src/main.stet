@@ -6,10 +6,15 @@ import net
 import settings
 import tasks
 import server/listener
+import ./fit
+import ./outcome
 import ./pacing { Speed }
 import ./site { Site }
 import ./state { Shared, State }
 import ./talk
+
+// Every fit goes through the function that only takes samples of cleared air.
+claim never uses fit.fit_rise except [outcome.assess]
 
 data Options is cli.Cli {
   listen: net.Address,  // where callers connect

@@ -1,7 +1,7 @@
 // Turns a complete closure into its result: a rate of emission, and what's doubtful about it.
 import ./air
 import ./fit { Fit, Point }
-import ./sampler { Closure, ClosureId }
+import ./sampler { is_clean, Closure, ClosureId }
 import ./site { ChamberIndex, Site }
 
 // In percent of the chamber's air per minute. The soil alone accounts for about 2.
@@ -40,7 +40,19 @@ pub data Outcome {
   rate: Rate?,
 }
 
-pub fn assess(closure: Closure, site: Site) -> Outcome {
+// `feeders` has the chamber that fed the analyzer in each second so far.
+pub fn assess(closure: Closure, site: Site, feeders: ProofOnly<List<ChamberIndex?>>) -> Outcome {
+  // No sample from before the previous chamber's air had cleared enters a fit.
+  proved require closure.chamber < site.chambers.size
+    and is_clean(closure, site.chambers[closure.chamber], feeders)
+
+  // The fit gets a point for each of the closure's samples, and no others.
+  claim before fit.fit_rise(fitted) {
+    fitted.size == closure.samples.size and every at, sample in closure.samples {
+      identical(fitted[at].ppm, F64(sample.ppb) / 1_000.0)
+    }
+  }
+
   chamber = site.chambers[closure.chamber]
 
   // Each reading is moved back to the time when the chamber held that air.

@@ -33,7 +33,7 @@ fn measure_while(trial: Trial, meddle: fn(edit Air, Int)) -> Outcome {
     feeder = if lids.now < 200 { 1 } else { 0 }
     world.tick(feeder, index => lids.stations[index].is_shut(lids.now))
     for closure in lids.tick(feeder, world.reading_ppb) {
-      if closure.chamber == 0 { return assess(closure, field_site) }
+      if closure.chamber == 0 { return assess(closure, field_site, lids.feed.history) }
     }
   }
 }

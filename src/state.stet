@@ -76,6 +76,6 @@ fn State.tick(edit self) {
   feeder = @manifold.feeder()
   @air.tick(feeder, index => @sampler.stations[index].is_shut(@sampler.now))
   for closure in @sampler.tick(feeder, @air.reading_ppb) {
-    @logbook.record(outcome.assess(closure, @site), closure.samples)
+    @logbook.record(outcome.assess(closure, @site, @sampler.feed.history), closure.samples)
   }
 }
