@@ -98,6 +98,16 @@ pub fn Air.new(site: Site) -> Air {
 
 // Plays one second. The sampled air goes back to its chamber, so pumping doesn't dilute it.
 pub fn Air.tick(edit self, feeder: ChamberIndex?, is_shut: fn(ChamberIndex) -> Bool) {
+  claim @plots.size == old @plots.size
+  claim every index, before in old @plots {
+    @plots[index].tally.seconds_shut
+      == if is_shut(index) { before.tally.seconds_shut + 1 } else { 0 }
+  }
+
+  claim every index, before in old @plots {
+    @plots[index].tally.parcels_drawn == before.tally.parcels_drawn + Int(feeder == index)
+  }
+
   for index in 0..@plots.size { @plots[index].breathe(is_shut(index)) }
 
   if feeder is some(index) {

@@ -1,4 +1,6 @@
 import ./caller { demo_state, field, number, send, send_all }
+import ./site
+import ./state { State }
 
 test "a closure is pending until its last air has come down the tube" {
   var state = demo_state()
@@ -26,6 +28,18 @@ test "a closure that the analyzer never saw gets a result too, listed in the ord
   expect send(edit state, "RESULTS {each(2, Int.max_value())}") == "OK 0"
 }
 
+test "closures that are complete in the same second each get their own result" {
+  var state = demo_state()
+
+  // The tubes of p2 and p3 take 2 s and 7 s to drain.
+  send_all(edit state, ["LID p3 CLOSE 93", "LID p1 CLOSE 100", "LID p2 CLOSE 98", "ADVANCE 100"])
+  expect send(edit state, "RESULTS") == "OK 3\n1 p3 pending\n2 p1 pending\n3 p2 pending"
+  send_all(edit state, ["ADVANCE 1"])
+  for id, start in ["1 p3 shut=0 opened=93 ", "2 p1 shut=0 opened=100 ", "3 p2 shut=0 opened=98 "] {
+    expect send(edit state, "RESULT {id + 1}").starts_with("OK {start}")
+  }
+}
+
 test "a result can have two flags" {
   var state = demo_state()
   send_all(edit state, ["PLOT p1 LEAK 100", "PLOT p1 WIND 2", "LID p1 CLOSE", "ADVANCE 301"])
@@ -33,8 +47,8 @@ test "a result can have two flags" {
 }
 
 test "results come in pages, and the oldest are forgotten after their samples are" {
-  var state = demo_state()
-  state.logbook = Logbook(max_outcomes: 150, max_traces: 2)
+  var state =
+    State(site.demo(), has_manual_clock: true, capacity: Capacity { outcomes: 150, traces: 2 })
   for _ in 0..160 { send_all(edit state, ["LID p1 CLOSE 1", "ADVANCE 31"]) }
 
   page = send(edit state, "RESULTS").lines()

@@ -46,6 +46,8 @@ pub fn assess(closure: Closure, site: Site, feeders: ProofOnly<List<ChamberIndex
   proved require closure.chamber < site.chambers.size
     and is_clean(closure, site.chambers[closure.chamber], feeders)
 
+  claim result.id == closure.id and result.chamber == closure.chamber
+
   // The fit gets a point for each of the closure's samples, and no others.
   claim before fit.fit_rise(fitted) {
     fitted.size == closure.samples.size and every at, sample in closure.samples {

@@ -5,7 +5,7 @@ import ./protocol { Query }
 import ./rejection { Rejection }
 import ./rounds { Round }
 import ./sampler { ClosureId, Station }
-import ./state { State }
+import ./state { closure_is_accounted_for, State }
 
 const results_per_page = 100
 
@@ -74,6 +74,13 @@ fn page_of_results(state: State, after: ClosureId) -> List<Text> {
 }
 
 fn describe_closure(state: State, id: ClosureId) -> Text {
+  // A closure is pending or has a result to show, until a whole logbook of later ones have begun.
+  spec newest = state.sampler.closure_count
+  claim if 1 <= id <= newest and newest < id + state.logbook.capacity.outcomes { succeeds }
+  claim if succeeds { 1 <= id <= newest }
+
+  proof closure_is_accounted_for(state, id)
+  proof closure_is_accounted_for(state, id + state.logbook.capacity.outcomes)
   if state.sampler.station_working_on(id) is some(station) {
     return "{id} {station.chamber.name} pending"
   }

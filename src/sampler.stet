@@ -53,6 +53,17 @@ spec fn opens_in_time(station: Station, now: Int) -> Bool {
   }
 }
 
+spec fn ends_in_time(station: Station, now: Int) -> Bool {
+  if station.closure is some(closure) {
+    closure.opens_at <= closure.shut_at + station.chamber.lid_limit_s
+      and now <= closure.shut_at + station.chamber.lid_limit_s + station.chamber.delay()
+  }
+}
+
+pub spec fn stations_working_on(stations: [Station], id: ClosureId) -> Int {
+  stations.count(station => station.closure?.id == id)
+}
+
 // For each of the closure's samples, its own chamber and no other had been feeding the analyzer for
 // the whole clearing time.
 pub spec fn is_clean(closure: Closure, chamber: Chamber, history: [ChamberIndex?]) -> Bool {
@@ -69,6 +80,9 @@ pub type Sampler {
   pub readonly stations: List<Station>,
   pub readonly closure_count: Int = 0,
   pub readonly feed: Feed = Feed(),
+
+  // The closures that `tick` has handed over to be fitted.
+  pub readonly completed: ProofOnly<List<ClosureId>> = proof_only([]),
 }
   // No lid stays shut past its limit.
   claim every station in @stations { station.seconds_shut <= station.chamber.lid_limit_s }
@@ -81,6 +95,16 @@ pub type Sampler {
       closure.chamber == index and is_clean(closure, station.chamber, @feed.history)
     }
   }
+
+  // Each closure that has begun is either in progress at one station, or was handed over once.
+  claim @closure_count >= 0
+  claim every id: ClosureId {
+    stations_working_on(@stations, id) + @completed.count(each => each == id)
+      == Int(1 <= id <= @closure_count)
+  }
+
+  // None stays in progress for longer than its lid's limit and its tube's delay.
+  claim every station in @stations { ends_in_time(station, @now) }
 
   // The limits never change, and the count of seconds that are spent shut changes only with time.
   claim every method {
@@ -154,11 +178,15 @@ pub fn Sampler.tick(edit self, feeder: ChamberIndex?, ppb: Int) -> List<Closure>
       and is_clean(closure, @stations[closure.chamber].chamber, @feed.history)
   }
 
+  claim @completed == old @completed + result.map(closure => closure.id)
+  claim @closure_count == old @closure_count
+
   var complete = List<Closure>()
   for edit station in @stations {
     if station.tick(@now) is some(closure) { complete.push(closure) }
   }
 
+  @completed = proof_only(@completed + complete.map(closure => closure.id))
   @now += 1
   @feed.tick(feeder)
   if @cleared_chamber() is some(index) { @stations[index].offer(Sample { at: @now, ppb }) }

@@ -2,11 +2,11 @@
 // leaves the state as it was.
 import shared_state { SharedState, Visitor }
 import ./air { Air, Flux, Leak, Wind }
-import ./logbook { Logbook }
+import ./logbook { Capacity, Logbook }
 import ./manifold { Manifold }
 import ./outcome
 import ./rounds { RoundId, Scheduler }
-import ./sampler { ClosureId, Sampler }
+import ./sampler { stations_working_on, ClosureId, Sampler }
 import ./site { ChamberIndex, LidSeconds, Site }
 
 pub shared port Shared = SharedState<State>
@@ -18,7 +18,7 @@ pub type State {
   pub readonly sampler: Sampler,
   pub readonly air: Air,
   pub scheduler: Scheduler = Scheduler(),
-  pub logbook: Logbook = Logbook(),
+  pub readonly logbook: Logbook,
 }
   // The sampler and the air both have the site's chambers.
   claim @sampler.stations.size == @site.chambers.size and @air.plots.size == @site.chambers.size
@@ -34,8 +34,28 @@ pub type State {
     plot.tally.seconds_shut <= @site.chambers[index].lid_limit_s
   }
 
-pub fn State.new(site: Site, has_manual_clock: Bool) -> State {
-  State { site, has_manual_clock, sampler: Sampler(site), air: Air(site) }
+  // Every closure is either in progress or has had exactly one result, and nothing else has had
+  // one.
+  claim @logbook.recorded == @sampler.completed
+  claim every id: ClosureId {
+    stations_working_on(@sampler.stations, id) + @logbook.recorded.count(each => each == id)
+      == Int(1 <= id <= @sampler.closure_count)
+  }
+
+pub proof fn closure_is_accounted_for(state: State, id: Int) {
+  claim (1 <= id <= state.sampler.closure_count)
+    == (state.logbook.recorded.has(id)
+      or any station in state.sampler.stations { station.closure?.id == id })
+}
+
+pub fn State.new(site: Site, has_manual_clock: Bool, capacity: Capacity = Capacity {}) -> State {
+  State {
+    site,
+    has_manual_clock,
+    sampler: Sampler(site),
+    air: Air(site),
+    logbook: Logbook(capacity),
+  }
 }
 
 pub fn share(state: State) -> SharedState<State> { shared_state.new(state, State.visit_tables) }
@@ -75,7 +95,14 @@ fn State.tick(edit self) {
   @scheduler.step(edit @manifold, edit @sampler)
   feeder = @manifold.feeder()
   @air.tick(feeder, index => @sampler.stations[index].is_shut(@sampler.now))
-  for closure in @sampler.tick(feeder, @air.reading_ppb) {
+  complete = @sampler.tick(feeder, @air.reading_ppb)
+  spec ids = complete.map(closure => closure.id)
+  for at, closure in complete {
+    invariant @logbook.recorded == old @logbook.recorded + ids[..at]
+
+    prove @sampler.completed == @logbook.recorded + [closure.id] + ids[at + 1..]
+    prove @sampler.completed.count(each => each == closure.id) <= 1
+    prove @logbook.recorded.count(each => each == closure.id) == 0
     @logbook.record(outcome.assess(closure, @site, @sampler.feed.history), closure.samples)
   }
 }
