@@ -52,6 +52,20 @@ test "a tube keeps its old air until it's pumped again" {
   expect air.analyzer_ppm > 880.0
 }
 
+test "gusts are of the size that was set, and never take a parcel below zero" {
+  var air = still_air(2), squares = 0.0
+  air.plots[0].wind = 20.0
+  for _ in 0..2_000 {
+    air.run(0, 1)
+    squares += (air.plots[0].tube[0] - outdoor_ppm).powi(2)
+  }
+
+  expect (squares / 2_000.0).sqrt().is_near(20.0, 1.0)
+  air.plots[0].ppm = 0.0
+  _ = air.plots[0].pump(gust: -1.0)
+  expect air.plots[0].tube == [0.0]
+}
+
 test "uptake never takes a chamber below zero" {
   var air = still_air(10)
   air.plots[0].flux = -100.0

@@ -63,6 +63,31 @@ test "the reported errors match how much the answers really vary" {
   }
 }
 
+// How far the slope is from the truth, in its own standard errors, as a root mean square.
+fn typical_miss(count: Size, likeness: F64) -> F64 {
+  var rng = random.new(7), misses = List<F64>(), gust = 0.0
+  for _ in 0..300 {
+    var points = points_of(13, count, t => 420.0 + 1_000.0 * (1.0 - (-0.02 * t).exp()))
+    for edit point in points {
+      gust = likeness * gust + 0.2 * rng.normal()
+      point.ppm += gust
+    }
+
+    fit = fitted(points)
+    misses.push((fit.slope - 20.0) / fit.slope_error)
+  }
+
+  (dot(misses, misses) / 300.0).sqrt()
+}
+
+test "the reported error allows for gusts that linger in the analyzer" {
+  expect 0.85 < typical_miss(200, likeness: 2.0 / 3.0) < 1.2
+}
+
+test "the scatter allows for the three numbers that were fitted" {
+  expect noise_variance([1.0, -1.0, 1.0, -1.0, 1.0, -1.0, 1.0, -1.0, 1.0, -1.0]) == 10.0 / 7.0
+}
+
 type Start = Int where 13 <= it <= 3_600
 
 test "any readings give a finite slope and error" (first: Start, ppb: [i32; 10], more: List<i32>) {

@@ -47,6 +47,9 @@ pub fn assess(closure: Closure, site: Site, feeders: ProofOnly<List<ChamberIndex
     and is_clean(closure, site.chambers[closure.chamber], feeders)
 
   claim result.id == closure.id and result.chamber == closure.chamber
+  claim result.shut_at == closure.shut_at and result.opened_at == closure.opens_at
+  claim result.sample_count == closure.samples.size
+  claim (result.rate is none) == (closure.samples.size < 10)
 
   // The fit gets a point for each of the closure's samples, and no others.
   claim before fit.fit_rise(fitted) {
