@@ -46,6 +46,18 @@ test "a result can have two flags" {
   expect field(send(edit state, "RESULT 1"), "flags") == "leak,poor"
 }
 
+test "the samples of the latest 500 closures are kept, each under its own id" {
+  var state = demo_state()
+  send_all(edit state, ["ROUND p1 20 TIMES 501", "ADVANCE 30000"])
+  expect send(edit state, "SAMPLES 1") == "ERR forgotten"
+  expect send(edit state, "SAMPLES 2").starts_with("OK 1\n95 ")
+
+  // These two are logged out of order.
+  send_all(edit state, ["LID p1 CLOSE 21", "LID p2 CLOSE 1", "ADVANCE 30"])
+  expect send(edit state, "SAMPLES 502").starts_with("OK 2\n30020 ")
+  expect send(edit state, "SAMPLES 503") == "OK 0"
+}
+
 test "results come in pages, and the oldest are forgotten after their samples are" {
   var state =
     State(site.demo(), has_manual_clock: true, capacity: Capacity { outcomes: 150, traces: 2 })

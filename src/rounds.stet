@@ -52,6 +52,11 @@ pub fn Scheduler.add(
 ) -> RoundId {
   require not chambers.is_empty()
 
+  // A round that got past this would panic when it came to the lid, and time would stop.
+  claim if succeeds {
+    every index in chambers { seconds <= site.chambers[index].lid_limit_s }
+  }
+
   if Set.of(chambers).size < chambers.size { fail Rejection.twice }
   if chambers.any(index => seconds > site.chambers[index].lid_limit_s) { fail Rejection.limit }
   if @rounds.size >= max_rounds { fail Rejection.full }

@@ -1,4 +1,5 @@
 import ./caller { demo_state, field, number, send, send_all }
+import ./site { Chamber }
 import ./state { State }
 
 fn results(edit state: State) -> List<Text> {
@@ -70,6 +71,31 @@ test "a round waits for a caller's closure, and no other may begin meanwhile" {
   expect field(send(edit state, "RESULT 1"), "flags") == "-"
 }
 
+test "a round keeps lids from shutting as soon as it's due, but leaves the valves until it runs" {
+  var state = demo_state()
+  send_all(edit state, [
+    "LID p1 CLOSE 150", "ROUND p2 60 IN 10", "ADVANCE 9", "LID p3 CLOSE 1", "ADVANCE 1",
+  ])
+  expect send(edit state, "LID p4 CLOSE") == "ERR busy"
+  send_all(edit state, ["PUMP OFF", "VALVE p1 CLOSE", "VALVE p3 OPEN", "PUMP ON"])
+}
+
+test "canceling a round opens the lid that it has got to" {
+  var state = demo_state()
+  send_all(edit state, ["ROUND p1,p2,p3 100", "ADVANCE 200", "CANCEL 1", "ADVANCE 500"])
+  expect visits(edit state) == ["p1@25", "p2@156"]
+  expect field(send(edit state, "RESULT 2"), "opened") == "200"
+}
+
+test "a round has to suit the limit of each of its lids" {
+  chambers = [Chamber { name: "a", tube_m: 2 }, Chamber { name: "b", tube_m: 2, lid_limit_s: 60 }]
+  var state = State(Site { chambers }, has_manual_clock: true)
+  names = each("a,b", "b,a", "*")
+  expect send(edit state, "ROUND {names} 61") == "ERR limit"
+  send_all(edit state, ["ROUND {names} 60", "ADVANCE 200"])
+  expect visits(edit state).size == 2
+}
+
 test "canceling a round opens its lid, and the closure still gets a result" {
   var state = demo_state()
   send_all(edit state, ["ROUND * 300 EVERY 3600", "ROUND p1 9 IN 999", "ADVANCE 150", "CANCEL 2"])
@@ -85,6 +111,9 @@ test "a round that can't be run is refused" {
     ("ROUND p1", "args"),
     ("ROUND p1 60 IN", "args"),
     ("ROUND p1 60 IN 1 IN 2", "args"),
+    ("ROUND p1 60 EVERY 1 EVERY 2", "args"),
+    ("ROUND p1 60 TIMES 1 TIMES 2", "args"),
+    ("ROUND p1 60 IN {366 * 86_400 + 1}", "bad"),
     ("ROUND p1 60 AT 5", "args"),
     ("ROUND p1 0", "bad"),
     ("ROUND p1 60 TIMES 0", "bad"),
@@ -97,6 +126,6 @@ test "a round that can't be run is refused" {
     expect send(edit state, line) == "ERR {rejection}"
   }
 
-  for _ in 0..100 { send_all(edit state, ["ROUND p1 300"]) }
+  for _ in 0..100 { send_all(edit state, ["ROUND p1 300 IN {366 * 86_400}"]) }
   expect send(edit state, "ROUND p1 300") == "ERR full"
 }

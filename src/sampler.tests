@@ -13,6 +13,16 @@ test "a lid opens by itself, after the time that was asked for or at its limit" 
   expect lid_of_p1(edit state) == "airing"
 }
 
+test "a lid that's given no time stays shut for its own limit" {
+  lid_limit_s = each(1, 3_600)
+  var state = State(
+    Site { chambers: [Chamber { name: "a", tube_m: 2, lid_limit_s }] },
+    has_manual_clock: true,
+  )
+  send_all(edit state, ["LID a CLOSE", "ADVANCE 3601"])
+  expect field(send(edit state, "RESULT 1"), "opened") == "{lid_limit_s}"
+}
+
 test "a plot's air is let out at the limit, though its tube has yet to drain" {
   var state = demo_state()
   send_all(edit state, ["VALVE p8 OPEN", "LID p8 CLOSE", "ADVANCE 299"])
@@ -89,4 +99,6 @@ test "STATUS says when the line has cleared" {
   expect field(send(edit state, "STATUS"), "air") == "stale"
   send_all(edit state, ["ADVANCE 1"])
   expect field(send(edit state, "STATUS"), "air") == "clear"
+  send_all(edit state, ["PUMP OFF"])
+  expect field(send(edit state, "STATUS"), "air") == "stale"
 }
