@@ -111,6 +111,27 @@ test "a lid opens at its limit after its caller has gone" {
   })
 }
 
+test "time catches up after a long stall, and a lid has opened at its limit" {
+  with_server_at("100", () => {
+    expect send("a", "LID p1 CLOSE") == "OK 1"
+    scenarios.main_host().pause(100s)
+    wait(101s)
+    expect number(send("b", "STATUS"), "time") >= 10_100.0
+    result = send("b", "RESULT 1")
+    expect number(result, "opened") - number(result, "shut") == 300.0
+  })
+}
+
+test "a silent caller is kept for two hours" {
+  with_server(() => {
+    expect send("a", "PUMP ON") == "OK"
+    wait(119m)
+    expect send("a", "PUMP ON") == "OK"
+    wait(121m)
+    expect write_bytes("a", "PUMP ON\n", 1s).is_closed()
+  })
+}
+
 test "when several callers shut one lid at once, there's one closure" {
   with_server(() => {
     replies = simulate(only: [], () => tasks.map_index(3, i => send("caller-{i}", "LID p1 CLOSE")))
@@ -151,8 +172,10 @@ test "a site file sets the chambers and the weather" {
 
 test "a site that makes no sense stops the server, which says why" {
   plot = `{"name": "a", "tube_m": 5}`
+  too_many = List.filled_by(65, n => plot.replace(`"a"`, "\"a{n}\"")).join(",")
   (file, reason) = each(
     (`{"chambers": []}`, "1 to 64 chambers"),
+    ("\{\"chambers\": [{too_many}]}", "1 to 64 chambers"),
     ("\{\"chambers\": [{plot}, {plot}]}", "two chambers with one name"),
     (`{"chambers": [{"name": "a,b", "tube_m": 5}]}`, "a-z"),
     (`{"chambers": [{"name": "a", "tube_m": 0}]}`, "tube_m"),
