@@ -97,17 +97,29 @@ A chamber needs only a name and a tube, of up to 200 m. The defaults are 20 °C,
 ## What's proved
 These hold for any sequence of commands and rounds.
 - At most one valve is open, and exactly one whenever the pump runs. So the pump never pulls against
-  closed valves.
-- Each sample in a closure was taken after its own chamber, and no other, had fed the analyzer for
-  the whole clearing time. That this time is long enough is only tested.
-- No lid stays shut for more of the instrument's seconds than its limit. Keeping those seconds in
-  step with real time is only tested.
+  closed valves. In each second of pumping, air is drawn from that valve's chamber and no other.
+- Each sample that enters a fit was taken after its own chamber, and no other, had fed the analyzer
+  for the whole clearing time that's given above. That this time is long enough is only tested.
+- No lid stays shut for more of the instrument's seconds than its limit, and that's the lid that the
+  simulated air is told of. What the air does under it, and keeping those seconds in step with real
+  time, are only tested.
+- Every closure is pending for no longer than its lid's limit plus its tube's delay, and then gets
+  exactly one result. Looking it up finds it, until a whole logbook of later closures have begun.
+  The words of the reply, and that a logbook holds 100,000, are only tested.
+- A result has a rate just when it has 10 samples or more, and its flags follow from its numbers by
+  the limits in the table above. That those numbers are right is only tested.
+
+The proofs say nothing of a second that ends in a panic. That none does, as when a round works a lid
+or a closure is fitted, is only tested.
 
 ## What's only tested
 - For every length of tube, the clearing time leaves under a thousandth of the old air.
-- Every closure gets a result, which is fitted from all of its samples and no others. That none gets
-  two is checked as each one is logged.
-- A rate with no flag is within 10% of the soil's true flux, over thousands of random closures.
-  They vary the chambers, weather, fluxes, leaks, gusts and times, what came before, and how much of
-  the closure the analyzer missed. The readings are noisy, so this is very likely and not certain.
-- The air's physics, the fit, the flags, the scheduling of rounds and the protocol.
+- A closure gets all the readings that it should, and they're moved back by the right time.
+- A rate with no flag is within 10% of the soil's true flux, over thousands of random closures. They
+  vary the chambers, weather, fluxes, leaks, gusts and times, what came before, and how much of the
+  closure the analyzer missed. The readings are noisy, so this is very likely and not certain. It
+  doesn't always hold if a plot's flux or leak changes while its lid is shut (see NOTES.md).
+- The air's physics, the fit and its errors, the scheduling of rounds and the protocol.
+
+`stet prove` checks the proofs, and `stet test --scripts` runs the tests. For a longer search for a
+wrong rate, run test/trust.py with `PROGRAM` set to the built server, a free `PORT` and `SITES=1000`.
