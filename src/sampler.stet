@@ -56,7 +56,7 @@ spec fn opens_in_time(station: Station, now: Int) -> Bool {
 spec fn ends_in_time(station: Station, now: Int) -> Bool {
   if station.closure is some(closure) {
     closure.opens_at <= closure.shut_at + station.chamber.lid_limit_s
-      and now <= closure.shut_at + station.chamber.lid_limit_s + station.chamber.delay()
+      and now < closure.shut_at + station.chamber.lid_limit_s + station.chamber.delay()
   }
 }
 
