@@ -2,6 +2,7 @@ import ./air { Air, Flux, Leak, Wind }
 import ./caller { demo_state, field, number, send, send_all }
 import ./sampler { Sampler }
 import ./site { Chamber, LidSeconds, TubeMeters }
+import ./state { State }
 
 data Trial {
   flux: Flux = 3.0,
@@ -204,4 +205,27 @@ test "closures of one plot that follow each other as closely as they may have no
   for id in 1..=5 {
     expect field(send(edit state, "RESULT {id}"), "flags") == "-"
   }
+}
+
+// The analyzer takes turns between two shut chambers. Little of the hot one's air is left at each
+// turn, but it rises just as the faint one's does, so it leaves no scatter.
+test "a faint plot's rate isn't raised by a hot one that shares the analyzer" {
+  chambers = [
+    Chamber { name: "faint", tube_m: 2, lid_limit_s: 3_600 },
+    Chamber { name: "hot", tube_m: 2, lid_limit_s: 3_600 },
+  ]
+
+  var state = State(Site { chambers }, has_manual_clock: true)
+  send_all(edit state, [
+    "PLOT faint FLUX 0.05",
+    "PLOT hot FLUX 100",
+    "LID faint CLOSE",
+    "LID hot CLOSE",
+  ])
+  for _ in 0..120 {
+    send_all(edit state, ["VALVE hot OPEN", "ADVANCE 10", "VALVE faint OPEN", "ADVANCE 21"])
+  }
+
+  result = send(edit state, "RESULT 1")
+  if field(result, "flags") == "-" { expect number(result, "flux").is_near(0.05, 0.005) }
 }
