@@ -1,5 +1,6 @@
 import ./caller { demo_state, number, send, send_all }
 import ./feed
+import ./sampler { Sampler }
 import ./site { Chamber, TubeMeters }
 
 // Two chambers whose soil is still, and whose tubes have the same length.
@@ -98,4 +99,43 @@ test "for every tube, under a thousandth of the old air is left after the cleari
     air.run(0, feed.clearing_seconds(Chamber { name: "a", tube_m }))
     expect air.analyzer_ppm - outdoor_ppm < 1.0
   }
+}
+
+// No site lets a chamber hold more.
+type Ppm = Int where 0 <= it <= 350_000
+type Turn = Int where 1 <= it <= 150
+
+// Each of two chambers holds steady air, and its tube begins with other air that was left in it.
+test "whatever the line held before, a sample is of its own air, to within the analyzer's noise" (
+  tubes: [TubeMeters; 2],
+  in_chamber: [Ppm; 2],
+  in_tube: [Ppm; 2],
+  turns: [Turn; 8],
+) {
+  chambers =
+    List.filled_by(2, at => Chamber { name: "c{at}", tube_m: tubes[at], lid_limit_s: 3_600 })
+  var air = Air(Site { chambers }), lids = Sampler(Site { chambers })
+  for at, edit plot in air.plots {
+    plot.tube = List.filled(plot.tube.size, F64(in_tube[at]))
+    _ = lids.shut_lid(at, 3_600)
+  }
+
+  for turn, seconds in turns {
+    feeder = turn % 2
+    for _ in 0..seconds {
+      air.plots[feeder].ppm = F64(in_chamber[feeder])
+      air.tick(feeder, _ => true)
+      _ = lids.tick(feeder, air.reading_ppb)
+      if lids.latest_sample_at(feeder) == lids.now {
+        expect air.analyzer_ppm.is_near(air.plots[feeder].ppm, analyzer_noise_ppm)
+      }
+    }
+
+    // Taking no samples would pass the test above.
+    if seconds >= chambers[feeder].delay() + 40 { expect lids.latest_sample_at(feeder) == lids.now }
+  }
+}
+
+fn Sampler.latest_sample_at(self, index: ChamberIndex) -> Int? {
+  (try @stations[index].closure).samples.last()?.at
 }
