@@ -10,7 +10,8 @@
   it's read as: never more than one valve is open, and exactly one while the pump runs. With the
   pump off, nothing feeds the analyzer, and a caller may close the last valve.
 - **When has air "cleared"?** Mixing never removes the last trace. It's read as: less than a
-  thousandth of the air in the analyzer is left over from before the valve switched.
+  thousandth of the air in the analyzer is left over from before the valve switched, and that
+  moves a reading by less than the analyzer's noise.
 - **What's the rate of a closure that the analyzer hardly saw?** SPEC.md wants a rate for every
   closure. One with too few samples to fit gets a result with a flag, and no made-up rate.
 - **Must results outlive the server?** SPEC.md doesn't say so, and they're kept in memory only.

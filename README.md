@@ -61,10 +61,14 @@ one, also closes the connection. Times are in the instrument's seconds, from its
 
 ## Results
 A reading enters a fit only once its chamber has fed the analyzer, without a break, for its tube's
-delay (a second for every 2 m) and 20 s more. The readings are moved back by that delay, so on a long
-tube they go on arriving after the lid opens. Air from a closure's first 15 s is left out, and so is
-any from its last 8 s that was still in the tube when the lid opened. The fit is a rise that may level
-off, and the rate comes from its slope at the moment that the lid shut.
+delay (a second for every 2 m) and 20 s more. If the readings ranged over more than 200 ppm in that
+time, the line takes up to 20 s longer to clear, until what's left of the old air is lost in the
+analyzer's noise of 0.2 ppm.
+
+The readings are moved back by the tube's delay, so on a long tube they go on arriving after the lid
+opens. Air from a closure's first 15 s is left out, and so is any from its last 8 s that was still in
+the tube when the lid opened. The fit is a rise that may level off, and the rate comes from its slope
+at the moment that the lid shut.
 
 `flux` is in µmol/m²/s, and `error` is its standard error. `loss` is how fast the chamber lost its
 air, in percent a minute, of which the soil accounts for about 2.
@@ -99,7 +103,8 @@ These hold for any sequence of commands and rounds.
 - At most one valve is open, and exactly one whenever the pump runs. So the pump never pulls against
   closed valves. In each second of pumping, air is drawn from that valve's chamber and no other.
 - Each sample that enters a fit was taken after its own chamber, and no other, had fed the analyzer
-  for the whole clearing time that's given above. That this time is long enough is only tested.
+  for its tube's delay and 20 s more. The longer wait after very different air, and that the air has
+  then cleared, are only tested.
 - No lid stays shut for more of the instrument's seconds than its limit, and that's the lid that the
   simulated air is told of. What the air does under it, and keeping those seconds in step with real
   time, are only tested.
@@ -113,7 +118,7 @@ The proofs say nothing of a second that ends in a panic. That none does, as when
 or a closure is fitted, is only tested.
 
 ## What's only tested
-- For every length of tube, the clearing time leaves under a thousandth of the old air.
+- For every length of tube, a sample holds under a thousandth of the old air, and under 0.2 ppm of it.
 - A closure gets all the readings that it should, and they're moved back by the right time.
 - A rate with no flag is within 10% of the soil's true flux, over thousands of random closures. They
   vary the chambers, weather, fluxes, leaks, gusts and times, what came before, and how much of the

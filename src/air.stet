@@ -8,8 +8,8 @@ pub const outdoor_ppm = 420.0  // The instrument knows this, and checks each fit
 const open_lid_exchange = 0.2  // How fast an open chamber trades air with the outdoors.
 const soil_exchange = 0.0003  // Even a tight chamber loses a little of its excess into the ground.
 const tube_mixing = 0.02  // The share of a parcel that it trades with each neighbor as it moves.
-const analyzer_turnover = 1.0 / 3.0  // The share of the analyzer's air that each parcel replaces.
-const analyzer_noise_ppm = 0.2
+pub const analyzer_turnover = 1.0 / 3.0  // The share of its air that each parcel replaces.
+pub const analyzer_noise_ppm = 0.2
 
 // By how many seconds the analyzer's mixing makes it trail a steady rise, which is
 // (1 - turnover) / turnover.

@@ -1,11 +1,13 @@
 // Keeps track of whose air is in the analyzer, from what the valves and the pump have done.
+import ./air
 import ./site { Chamber, ChamberIndex }
 
 // After a tube's old air has been pumped out, it takes this long to flush the analyzer down to less
-// than a thousandth of what it held.
+// than this share of what it held.
 const flush_seconds = 20
+const share_left_by_flush = 0.001
 
-// How long a chamber has to feed the analyzer before a reading is of its own, fresh air.
+// The least time that a chamber has to feed the analyzer before a reading is of its own, fresh air.
 pub fn clearing_seconds(chamber: Chamber) -> Int {
   // As README.md gives it: a second for every 2 m of tube, and 20 s more.
   claim result == (chamber.tube_m + 1) / 2 + 20
@@ -20,6 +22,10 @@ pub type Feed {
   // since the air that stood in the tube is older than the tube's delay says.
   pub readonly seconds: Size = 0,
 
+  // The range of the readings in those seconds, which covers both the old air and the new.
+  lowest_ppb: Int = 0,
+  highest_ppb: Int = 0,
+
   // The chamber that fed the analyzer in each second since the start.
   pub readonly history: ProofOnly<List<ChamberIndex?>> = proof_only([]),
 }
@@ -28,11 +34,25 @@ pub type Feed {
 
 pub fn Feed.new() -> Feed { Feed {} }
 
-// Records one second.
-pub fn Feed.tick(edit self, feeder: ChamberIndex?) {
+// Whether the analyzer is reading the fresh air of `source`. A small share of very different air
+// can outweigh a faint plot's whole rise, so what's left also has to be lost in the noise.
+pub fn Feed.has_cleared(self, source: Chamber) -> Bool {
+  claim if result { @seconds >= clearing_seconds(source) }
+
+  extra_seconds = @seconds - clearing_seconds(source)
+  if extra_seconds < 0 { return false }
+  share_left = share_left_by_flush * (1.0 - air.analyzer_turnover).powi(extra_seconds)
+  share_left * F64(@highest_ppb - @lowest_ppb) / 1_000.0 < air.analyzer_noise_ppm
+}
+
+// Records one second, at the end of which the analyzer read `ppb`.
+pub fn Feed.tick(edit self, feeder: ChamberIndex?, ppb: Int) {
   claim @history == old @history + [feeder]
 
-  @seconds = if feeder == @source { @seconds + 1 } else { 1 }
+  is_unbroken = feeder == @source
+  @seconds = if is_unbroken { @seconds + 1 } else { 1 }
+  @lowest_ppb = if is_unbroken { min(@lowest_ppb, ppb) } else { ppb }
+  @highest_ppb = if is_unbroken { max(@highest_ppb, ppb) } else { ppb }
   @source = feeder
   @history = proof_only(@history + [feeder])
 }

@@ -124,7 +124,7 @@ test "a rate's numbers and their errors are converted alike" {
 
 test "gusts, still soil, a gaping leak or a short closure make a poor fit" {
   trial =
-    each(Trial { wind: 20.0 }, Trial { flux: 0.0 }, Trial { leak: 1_000.0 }, Trial { seconds: 40 })
+    each(Trial { wind: 20.0 }, Trial { flux: 0.0 }, Trial { leak: 1_000.0 }, Trial { seconds: 48 })
   expect measure(trial).flags().has(:poor)
 }
 
@@ -222,10 +222,13 @@ test "a faint plot's rate isn't raised by a hot one that shares the analyzer" {
     "LID faint CLOSE",
     "LID hot CLOSE",
   ])
+  turn = each(21, 45)
   for _ in 0..120 {
-    send_all(edit state, ["VALVE hot OPEN", "ADVANCE 10", "VALVE faint OPEN", "ADVANCE 21"])
+    send_all(edit state, ["VALVE hot OPEN", "ADVANCE 10", "VALVE faint OPEN", "ADVANCE {turn}"])
   }
 
+  // The shorter turns are over before the line has cleared.
   result = send(edit state, "RESULT 1")
-  if field(result, "flags") == "-" { expect number(result, "flux").is_near(0.05, 0.005) }
+  expect field(result, "flags") == if turn == 21 { "few" } else { "-" }
+  if turn == 45 { expect number(result, "flux").is_near(0.05, 0.001) }
 }

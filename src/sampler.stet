@@ -161,7 +161,7 @@ pub fn Sampler.station_working_on(self, id: ClosureId) -> read Station? {
 // The chamber whose own, fresh air the analyzer is reading, if there is one.
 pub fn Sampler.cleared_chamber(self) -> ChamberIndex? {
   index = try @feed.source
-  if @feed.seconds >= clearing_seconds(@stations[index].chamber) { index } else { none }
+  if @feed.has_cleared(@stations[index].chamber) { index } else { none }
 }
 
 // Plays one second, in which `feeder` fed the analyzer and at the end of which it read `ppb`.
@@ -188,7 +188,7 @@ pub fn Sampler.tick(edit self, feeder: ChamberIndex?, ppb: Int) -> List<Closure>
 
   @completed = proof_only(@completed + complete.map(closure => closure.id))
   @now += 1
-  @feed.tick(feeder)
+  @feed.tick(feeder, ppb)
   if @cleared_chamber() is some(index) { @stations[index].offer(Sample { at: @now, ppb }) }
   complete
 }

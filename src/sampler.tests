@@ -91,6 +91,16 @@ test "one second of another chamber, or of no pumping, starts the clearing again
   expect sampler.run(p6, 300) == times(50, 60) + times(61 + 50, 200 + 30 - 8)
 }
 
+test "the line takes longer to clear of air that's over 200 ppm from the new" {
+  (old_ppm, extra_seconds) = each((199, 0), (201, 1), (-201, 1), (301, 2), (350_000, 19))
+  var sampler = demo_sampler()
+  _ = sampler.tick(p6, old_ppm * 1_000)
+  _ = sampler.run(p6, 48 + extra_seconds)
+  expect sampler.cleared_chamber() is none
+  _ = sampler.run(p6, 1)
+  expect sampler.cleared_chamber() == p6
+}
+
 test "STATUS says when the line has cleared" {
   var state = demo_state()
   send_all(edit state, ["ADVANCE 100", "VALVE p6 OPEN"])
