@@ -232,3 +232,29 @@ test "a faint plot's rate isn't raised by a hot one that shares the analyzer" {
   expect field(result, "flags") == if turn == 21 { "few" } else { "-" }
   if turn == 45 { expect number(result, "flux").is_near(0.05, 0.001) }
 }
+
+fn lone_chamber() -> State {
+  chambers = [Chamber { name: "a", tube_m: 2, lid_limit_s: 3_600 }]
+  State(Site { chambers }, has_manual_clock: true)
+}
+
+// Makes an hour's closure, of which the analyzer sees the start and the end.
+fn result_with_gap(settings: [Str], seen: Int, missed: Int) -> Text {
+  var state = lone_chamber()
+  send_all(edit state, settings)
+  send_all(edit state, [
+    "LID a CLOSE",
+    "ADVANCE {seen}",
+    "PUMP OFF",
+    "ADVANCE {missed}",
+    "PUMP ON",
+    "ADVANCE 3600",
+  ])
+  send(edit state, "RESULT 1")
+}
+
+// The fall stops dead at zero, but if that moment is missed, a leak's curve fits the rest closely.
+test "a chamber whose soil has taken up all its CO2 is poor, and isn't said to leak" {
+  (flux, seen) = each((-2.8, 180), (-5.0, 80))
+  expect field(result_with_gap(["PLOT a FLUX {flux}"], seen, missed: 2_820), "flags") == "poor"
+}
