@@ -258,3 +258,22 @@ test "a chamber whose soil has taken up all its CO2 is poor, and isn't said to l
   (flux, seen) = each((-2.8, 180), (-5.0, 80))
   expect field(result_with_gap(["PLOT a FLUX {flux}"], seen, missed: 2_820), "flags") == "poor"
 }
+
+test "however much the soil takes up, a rate is close or poor, and only a leak is called one" {
+  var measured = 0
+  for flux in [-0.5, -1.5, -2.2, -3.0, -5.0, -12.0, -40.0] {
+    for (leak, wind) in [(0, 0), (0, 3), (0, 30), (5, 0), (40, 0)] {
+      for (seen, missed) in [(30, 3_400), (80, 1_500), (180, 2_800), (400, 2_000), (3_600, 1)] {
+        settings = ["PLOT a FLUX {flux}", "PLOT a LEAK {leak}", "PLOT a WIND {wind}"]
+        result = result_with_gap(settings.map(line => line[..]), seen, missed)
+        flags = field(result, "flags")
+        if leak < 8 { expect not flags.contains("leak") }
+        if flags.contains("poor") { continue }
+        expect number(result, "flux").is_near(flux, 0.1 * flux.abs())
+        measured += 1
+      }
+    }
+  }
+
+  expect measured > 25
+}

@@ -1,5 +1,5 @@
 #!/usr/bin/env python3
-"""Checks that a rate with no flag is within a tenth of the truth, over random closures.
+"""Checks that a rate with no flag, or only `leak`, is within a tenth of the truth, over random closures.
 
 They vary in all that a site or a caller can choose, but a plot's conditions stay the same while its
 lid is shut. The seeds are fixed. For a longer search, set SITES.
@@ -103,6 +103,7 @@ for seed in range(SITES):
             made[kind] += 1
             if fields(line)["flags"] == "-":
                 trusted[kind] += 1
+            if fields(line)["flags"] in ("-", "leak"):
                 if abs(float(fields(line)["flux"]) - flux) > 0.1 * abs(flux):
                     wrong.append(f"seed {seed}, {kind}, true flux {flux}: {line}")
 
