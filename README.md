@@ -79,6 +79,9 @@ air, in percent a minute, of which the soil accounts for about 2.
 | `poor` | The error is 3% of the flux or more, as with gusts, a short closure or hardly any rise. Or the doubt is 5% or more |
 | `few` | There were under 10 samples, so there's no rate |
 
+A closure with a reading under 10 ppm is `poor`, and never `leak`. Its soil may have taken up all the
+CO2, and the fall then levels off just as if the chamber leaked.
+
 The doubt catches errors that leave no scatter. Followed back to the lid's shutting, the fitted curve
 should begin at outdoor air, and the doubt is how far off the flux may be if it doesn't. That happens
 when a closure was only seen near its end, or began with the last one's air still in the chamber.
@@ -112,7 +115,7 @@ These hold for any sequence of commands and rounds.
   exactly one result. Looking it up finds it, until a whole logbook of later closures have begun.
   The words of the reply, and that a logbook holds 100,000, are only tested.
 - A result has a rate just when it has 10 samples or more, and its flags follow from its numbers by
-  the limits in the table above. That those numbers are right is only tested.
+  the limits above. That those numbers are right is only tested.
 
 The proofs say nothing of a second that ends in a panic. That none does, as when a round works a lid
 or a closure is fitted, is only tested.
@@ -120,10 +123,11 @@ or a closure is fitted, is only tested.
 ## What's only tested
 - For every length of tube, a sample holds under a thousandth of the old air, and under 0.2 ppm of it.
 - A closure gets all the readings that it should, and they're moved back by the right time.
-- A rate with no flag is within 10% of the soil's true flux, over thousands of random closures. They
-  vary the chambers, weather, fluxes, leaks, gusts and times, what came before, and how much of the
-  closure the analyzer missed. The readings are noisy, so this is very likely and not certain. It
-  doesn't always hold if a plot's flux or leak changes while its lid is shut (see NOTES.md).
+- A rate with no flag, or only `leak`, is within 10% of the soil's true flux, over thousands of random
+  closures. They vary the chambers, weather, fluxes, leaks, gusts and times, what came before, and
+  how much of the closure the analyzer missed. The readings are noisy, so this is very likely and not
+  certain. It doesn't always hold if a plot's flux or leak changes while its lid is shut (see
+  NOTES.md).
 - The air's physics, the fit and its errors, the scheduling of rounds and the protocol.
 
 `stet prove` checks the proofs, and `stet test --scripts` runs the tests. For a longer search for a

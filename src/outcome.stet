@@ -16,6 +16,10 @@ const max_relative_error = 0.03
 // The same for its doubt, which shows the errors that leave no scatter.
 const max_relative_doubt = 0.05
 
+// A chamber with a reading below this may have run out of CO2. Its fall then stops dead, which the
+// fit would take for a leak.
+const empty_ppm = 10.0
+
 pub type Flag =
   | few   // There were too few samples to fit.
   | leak  // The rise leveled off faster than the soil can explain.
@@ -29,6 +33,7 @@ pub data Rate {
   loss: F64,
   loss_error: F64,
   r_squared: F64,
+  lowest_ppm: F64,  // Of the readings that it was fitted to.
 }
 
 pub data Outcome {
@@ -67,9 +72,7 @@ pub fn assess(closure: Closure, site: Site, feeders: ProofOnly<List<ChamberIndex
     ppm: F64(sample.ppb) / 1_000.0,
   })
 
-  rate = fit.fit_rise(points).map(
-    found => to_rate(found, found.slope_doubt(points, air.outdoor_ppm), site.rise_per_flux(chamber))
-  )
+  rate = fit.fit_rise(points).map(found => to_rate(found, points, site.rise_per_flux(chamber)))
 
   Outcome {
     id: closure.id,
@@ -81,14 +84,15 @@ pub fn assess(closure: Closure, site: Site, feeders: ProofOnly<List<ChamberIndex
   }
 }
 
-fn to_rate(found: Fit, slope_doubt: F64, rise_per_flux: F64) -> Rate {
+fn to_rate(found: Fit, points: [Point], rise_per_flux: F64) -> Rate {
   Rate {
     flux: found.slope / rise_per_flux,
     flux_error: found.slope_error / rise_per_flux,
-    flux_doubt: slope_doubt / rise_per_flux,
+    flux_doubt: found.slope_doubt(points, air.outdoor_ppm) / rise_per_flux,
     loss: found.loss * 60.0 * 100.0,
     loss_error: found.loss_error * 60.0 * 100.0,
     r_squared: found.r_squared,
+    lowest_ppm: points.map(point => point.ppm).min() else panic("a fit has points"),
   }
 }
 
@@ -96,18 +100,25 @@ pub fn Outcome.flags(self) -> List<Flag> {
   // The limits are written out as README.md gives them, so that a constant can't drift from it.
   claim result.has(:few) == (@rate is none)
   claim result.has(:leak)
-    == (@rate is some(rate) and rate.loss > 10.0 and rate.loss > 3.0 * rate.loss_error)
+    == (@rate is some(rate)
+      and rate.loss > 10.0
+      and rate.loss > 3.0 * rate.loss_error
+      and rate.lowest_ppm >= 10.0)
   claim result.has(:poor)
     == (@rate is some(rate)
       and not (rate.flux_error < 0.03 * rate.flux.abs()
-        and rate.flux_doubt < 0.05 * rate.flux.abs()))
+        and rate.flux_doubt < 0.05 * rate.flux.abs()
+        and rate.lowest_ppm >= 10.0))
 
   rate = @rate else return [:few]
+  if not rate.has_co2_left() { return [:poor] }
   var flags = List<Flag>()
   if rate.is_leaking() { flags.push(:leak) }
   if not rate.is_precise() { flags.push(:poor) }
   flags
 }
+
+fn Rate.has_co2_left(self) -> Bool { @lowest_ppm >= empty_ppm }
 
 fn Rate.is_leaking(self) -> Bool {
   @loss > max_tight_loss and @loss > leak_certainty * @loss_error

@@ -75,6 +75,7 @@ const sound_rate = Rate {
   loss: 2.0,
   loss_error: 0.0,
   r_squared: 1.0,
+  lowest_ppm: 420.0,
 }
 
 fn flags_of(rate: Rate) -> List<Flag> {
@@ -96,6 +97,11 @@ test "a fit is poor once its error is 3% of the flux or its doubt is 5%, for upt
   expect flags_of(Rate { ..sound_rate, flux, flux_doubt: 5.0 }) == [:poor]
 }
 
+test "a chamber has run out of CO2 once a reading is under 10 ppm" {
+  expect flags_of(Rate { ..sound_rate, loss: 30.0, lowest_ppm: 10.0 }) == [:leak]
+  expect flags_of(Rate { ..sound_rate, loss: 30.0, lowest_ppm: 9.999 }) == [:poor]
+}
+
 test "a rate of zero, or one that isn't a number, is poor" {
   expect flags_of(Rate { ..sound_rate, flux: each(0.0, F64.nan()) }) == [:poor]
   expect flags_of(Rate { ..sound_rate, flux_error: F64.nan() }) == [:poor]
@@ -104,7 +110,7 @@ test "a rate of zero, or one that isn't a number, is poor" {
 // The limits above only mean what they say if the errors are in the same units as their numbers.
 test "a rate's numbers and their errors are converted alike" {
   found = Fit {
-    start: 420.0,
+    start: 421.0,
     slope: 3.0,
     slope_error: 0.25,
     loss: 0.5,
@@ -112,13 +118,15 @@ test "a rate's numbers and their errors are converted alike" {
     r_squared: 0.75,
   }
 
-  expect to_rate(found, 1.0, 0.5) == Rate {
+  points = [Point { seconds: 4.0, ppm: 430.0 }, Point { seconds: 4.0, ppm: 425.0 }]
+  expect to_rate(found, points, 0.5) == Rate {
     flux: 6.0,
     flux_error: 0.5,
     flux_doubt: 2.0,
     loss: 3_000.0,
     loss_error: 750.0,
     r_squared: 0.75,
+    lowest_ppm: 425.0,
   }
 }
 
