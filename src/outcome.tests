@@ -285,3 +285,12 @@ test "however much the soil takes up, a rate is close or poor, and only a leak i
 
   expect measured > 25
 }
+
+test "a faint plot's rate isn't spoiled by rounding" {
+  var state = lone_chamber()
+  send_all(edit state, ["PLOT a FLUX 0.0035", "LID a CLOSE", "ADVANCE 3601"])
+  result = send(edit state, "RESULT 1")
+  expect field(result, "flags") == "-"
+  expect number(result, "flux").is_near(0.0035, 0.00035)
+  expect number(result, "error") > 0.0
+}
