@@ -1,0 +1,32 @@
+import ./caller { number }
+import ./outcome { Rate }
+
+fn shown(flux: F64, flux_error: F64) -> Text {
+  rate = Rate {
+    flux,
+    flux_error,
+    flux_doubt: 0.0,
+    loss: 2.0,
+    loss_error: 0.0,
+    r_squared: 1.0,
+    lowest_ppm: 420.0,
+  }
+
+  describe_rate(Outcome { id: 1, chamber: 0, shut_at: 0, opened_at: 120, sample_count: 98, rate })
+}
+
+// These cover fluxes from 0.0001, which no site can measure, up to 1,000.
+type Digits = Int where 1_000 <= it <= 9_999
+type Places = Int where 1 <= it <= 7
+
+test "a flux and its error are shown to within a hundredth of the flux" (
+  digits: Digits,
+  places: Places,
+  is_uptake: Bool,
+) {
+  size = F64(digits) / 10.0.powi(places)
+  flux = if is_uptake { -size } else { size }
+  line = shown(flux, 0.02 * size)
+  expect number(line, "flux").is_near(flux, size / 100.0)
+  expect number(line, "error").is_near(0.02 * size, size / 100.0)
+}
