@@ -93,8 +93,11 @@ fn describe_closure(state: State, id: ClosureId) -> Text {
 
 fn describe_rate(outcome: Outcome) -> Text {
   rate = outcome.rate else return "flux=- error=- loss=- r2=-"
-  "flux={rate.flux.to_fixed(3)} error={rate.flux_error.to_fixed(3)} loss={rate.loss.to_fixed(1)} "
-    + "r2={rate.r_squared.to_fixed(4)}"
+
+  // A long closure can measure a flux of 0.001, which three places would round away.
+  places = if rate.flux.abs() < 0.1 { 6 } else { 3 }
+  "flux={rate.flux.to_fixed(places)} error={rate.flux_error.to_fixed(places)} "
+    + "loss={rate.loss.to_fixed(1)} r2={rate.r_squared.to_fixed(4)}"
 }
 
 fn sample_lines(state: State, id: ClosureId) -> List<Text> {
