@@ -294,3 +294,25 @@ test "a faint plot's rate isn't spoiled by rounding" {
   expect number(result, "flux").is_near(0.0035, 0.00035)
   expect number(result, "error") > 0.0
 }
+
+// After the gap, the rise has long since leveled off, so all those samples say the same thing.
+test "a leaky closure that's seen for one second and then much later has no error that's NaN" {
+  for leak in [500, 700, 1_000] {
+    for missed in [50, 100, 200] {
+      var state = demo_state()
+      send_all(edit state, [
+        "PLOT p1 FLUX 20",
+        "PLOT p1 LEAK {leak}",
+        "ADVANCE 25",
+        "LID p1 CLOSE",
+        "ADVANCE 20",
+        "PUMP OFF",
+        "ADVANCE {missed}",
+        "PUMP ON",
+        "ADVANCE 300",
+      ])
+      result = send(edit state, "RESULT 1")
+      expect field(result, "error") == "-" or number(result, "error").is_finite()
+    }
+  }
+}
