@@ -98,3 +98,19 @@ test "any readings give a finite slope and error" (first: Start, ppb: [i32; 10],
   expect fit.slope.is_finite() and fit.slope_error.is_finite() and not fit.loss_error.is_nan()
   expect -0.000001 <= fit.r_squared <= 1.0
 }
+
+type Gap = Int where 1 <= it <= 3_600
+
+test "however the readings are spaced, an error is never negative or NaN" (
+  first: Start,
+  readings: [(Gap, i32); 10],
+) {
+  var points = List<Point>(), seconds = first
+  for (gap, ppb) in readings {
+    points.push(Point { seconds: F64(seconds), ppm: F64(ppb) / 1_000.0 })
+    seconds += gap
+  }
+
+  fit = fitted(points)
+  expect fit.slope.is_finite() and fit.slope_error >= 0.0 and fit.loss_error >= 0.0
+}

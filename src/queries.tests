@@ -30,3 +30,7 @@ test "a flux and its error are shown to within a hundredth of the flux" (
   expect number(line, "flux").is_near(flux, size / 100.0)
   expect number(line, "error").is_near(0.02 * size, size / 100.0)
 }
+
+test "an error that has no bound is shown as a dash" {
+  expect shown(2.0, F64.infinity()) == "flux=2.000 error=- loss=2.0 r2=1.0000"
+}
