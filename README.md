@@ -70,9 +70,9 @@ opens. Air from a closure's first 15 s is left out, and so is any from its last 
 the tube when the lid opened. The fit is a rise that may level off, and the rate comes from its slope
 at the moment that the lid shut.
 
-`flux` is in µmol/m²/s, and `error` is its standard error. They have three decimal places, or six if
-the flux is smaller than 0.1. `loss` is how fast the chamber lost its air, in percent a minute, of
-which the soil accounts for about 2.
+`flux` is in µmol/m²/s, and `error` is its standard error, or `-` if the samples set no bound on it.
+They have three decimal places, or six if the flux is smaller than 0.1. `loss` is how fast the chamber
+lost its air, in percent a minute, of which the soil accounts for about 2.
 
 | Flag | Meaning |
 |-|-|

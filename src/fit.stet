@@ -15,13 +15,13 @@ const max_time_constants = 5.0
 // A concentration, and how long after the lid shut the chamber held it.
 pub data Point { seconds: F64, ppm: F64 }
 
-// Each error is one standard error.
+// Each error is one standard error, and is infinite if the points set no bound on its number.
 pub data Fit {
   start: F64,  // ppm
   slope: F64,  // ppm per second
   slope_error: F64,
-  loss: F64,        // per second
-  loss_error: F64,  // This is infinite if there's no rise at all.
+  loss: F64,  // per second
+  loss_error: F64,
   r_squared: F64,
 }
 
@@ -36,10 +36,11 @@ pub fn fit_rise(points: [Point]) -> Fit? {
   shape = centered_shape(points, loss)
   (slope, residuals) = regress(rise, shape)
 
-  // The errors allow for slope and loss being able to make up for each other.
+  // The errors allow for slope and loss being able to make up for each other. If they can do so
+  // entirely, the determinant is zero, or below it by rounding.
   bend = centered(points.map(point => shape_change(point.seconds, loss)))
-  scale =
-    noise_variance(residuals) / (dot(shape, shape) * dot(bend, bend) - dot(shape, bend).powi(2))
+  determinant = dot(shape, shape) * dot(bend, bend) - dot(shape, bend).powi(2)
+  scale = if determinant > 0.0 { noise_variance(residuals) / determinant } else { F64.infinity() }
   spread = dot(rise, rise)
   Fit {
     start: mean(points.map(point => point.ppm - slope * shape_at(point.seconds, loss))),

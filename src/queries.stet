@@ -96,8 +96,9 @@ fn describe_rate(outcome: Outcome) -> Text {
 
   // A long closure can measure a flux of 0.001, which three places would round away.
   places = if rate.flux.abs() < 0.1 { 6 } else { 3 }
-  "flux={rate.flux.to_fixed(places)} error={rate.flux_error.to_fixed(places)} "
-    + "loss={rate.loss.to_fixed(1)} r2={rate.r_squared.to_fixed(4)}"
+  error = if rate.flux_error.is_finite() { rate.flux_error.to_fixed(places) } else { "-" }
+  "flux={rate.flux.to_fixed(places)} error={error} loss={rate.loss.to_fixed(1)} "
+    + "r2={rate.r_squared.to_fixed(4)}"
 }
 
 fn sample_lines(state: State, id: ClosureId) -> List<Text> {
