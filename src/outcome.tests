@@ -316,3 +316,14 @@ test "a leaky closure that's seen for one second and then much later has no erro
     }
   }
 }
+
+// The readings stray from the curve for minutes on end, but from one second to the next the
+// analyzer's noise is larger.
+test "a leak that stops partway through makes a poor fit" {
+  outcome = measure_while(
+    Trial { flux: 0.5, leak: 8.0, tube_m: 2, seconds: 900 },
+    (world, second) => if second == 300 { world.plots[0].leak = 0.0 },
+  )
+  expect outcome.flags() == [:poor]
+  expect not outcome.has_flux(0.5, 0.1)
+}
