@@ -1,8 +1,8 @@
 #!/usr/bin/env python3
 """Checks that a rate with no flag, or only `leak`, is within a tenth of the truth, over random closures.
 
-They vary in all that a site or a caller can choose, but a plot's conditions stay the same while its
-lid is shut. The seeds are fixed. For a longer search, set SITES.
+They vary in all that a site or a caller can choose. The seeds are fixed. For a longer search, set
+SITES.
 """
 import collections
 import math
@@ -51,7 +51,7 @@ def earlier_closure(rng, flux):
             f"LID plot CLOSE {seconds}", f"ADVANCE {seconds + 30}"]
 
 
-# What the analyzer misses of the closure, before it goes back to the plot for good.
+# What happens during the closure, before the analyzer goes back to the plot for good.
 
 
 def seen_whole(rng, seconds):
@@ -66,6 +66,17 @@ def seen_with_gap(rng, seconds):
     seen = rng.randint(1, seconds // 2)
     return ["VALVE plot OPEN", f"ADVANCE {seen}", rng.choice(["VALVE other OPEN", "PUMP OFF"]),
             f"ADVANCE {rng.randint(1, seconds - seen)}", "PUMP ON"]
+
+
+def seen_in_turns(rng, seconds):
+    seen, missed = int(spread(rng, 21, 200)), int(spread(rng, 1, seconds))
+    turn = ["VALVE plot OPEN", f"ADVANCE {seen}", "VALVE other OPEN", f"ADVANCE {missed}"]
+    return turn * (seconds // (seen + missed))
+
+
+def leak_changes(rng, seconds):
+    return ["VALVE plot OPEN", f"ADVANCE {rng.randint(1, seconds - 1)}",
+            f"PLOT plot LEAK {rng.choice([0, rng.uniform(0, 12), spread(rng, 1, 1000)])}"]
 
 
 def measure(caller, rng, prelude, viewing):
@@ -85,32 +96,48 @@ def measure(caller, rng, prelude, viewing):
     return flux, caller.ask(f"RESULT {closure}")
 
 
-made, trusted, wrong = collections.Counter(), collections.Counter(), []
-for seed in range(SITES):
-    rng = random.Random(seed)
-    site = {
-        "chambers": [random_chamber(rng, "plot"), random_chamber(rng, "other")],
-        "temperature_c": rng.uniform(-50, 60),
-        "pressure_kpa": rng.uniform(50, 110),
-    }
-    with serve(site, speed=0):
-        caller = Caller()
-        for _ in range(CLOSURES_PER_SITE):
-            prelude = rng.choice([cleared_line, hot_neighbor, earlier_closure])
-            viewing = rng.choice([seen_whole, seen_late, seen_with_gap])
-            flux, line = measure(caller, rng, prelude, viewing)
-            kind = f"{prelude.__name__}, {viewing.__name__}"
-            made[kind] += 1
-            if fields(line)["flags"] == "-":
-                trusted[kind] += 1
-            if fields(line)["flags"] in ("-", "leak"):
-                if abs(float(fields(line)["flux"]) - flux) > 0.1 * abs(flux):
-                    wrong.append(f"seed {seed}, {kind}, true flux {flux}: {line}")
+def sweep(viewings, least_trusted=1 / 5):
+    """Returns, for each rate that isn't poor, the share that it's off by and a description."""
+    made, trusted, misses = collections.Counter(), collections.Counter(), []
+    for seed in range(SITES):
+        rng = random.Random(seed)
+        site = {
+            "chambers": [random_chamber(rng, "plot"), random_chamber(rng, "other")],
+            "temperature_c": rng.uniform(-50, 60),
+            "pressure_kpa": rng.uniform(50, 110),
+        }
+        with serve(site, speed=0):
+            caller = Caller()
+            for _ in range(CLOSURES_PER_SITE):
+                prelude = rng.choice([cleared_line, hot_neighbor, earlier_closure])
+                viewing = rng.choice(viewings)
+                flux, line = measure(caller, rng, prelude, viewing)
+                kind = f"{prelude.__name__}, {viewing.__name__}"
+                made[kind] += 1
+                if fields(line)["flags"] == "-":
+                    trusted[kind] += 1
+                if fields(line)["flags"] in ("-", "leak"):
+                    miss = abs(float(fields(line)["flux"]) - flux) / abs(flux)
+                    misses.append((miss, f"seed {seed}, {kind}, true flux {flux}: {line}"))
 
-for kind in sorted(made):
-    print(f"{kind}: {trusted[kind]} of {made[kind]} had no flag")
-assert not wrong, f"{len(wrong)} were far off:\n" + "\n".join(wrong[:10])
+    for kind in sorted(made):
+        print(f"{kind}: {trusted[kind]} of {made[kind]} had no flag")
 
-# Flagging everything would pass the test above.
-assert all(trusted[kind] > made[kind] / 15 for kind in made)
-assert sum(trusted.values()) > sum(made.values()) / 5
+    # Flagging everything would pass the checks on the misses.
+    assert all(trusted[kind] > made[kind] / 15 for kind in made)
+    assert sum(trusted.values()) > sum(made.values()) * least_trusted
+    return misses
+
+
+def check(misses, off_by, allowed=0):
+    wrong = [description for miss, description in misses if miss > off_by]
+    assert len(wrong) <= allowed, f"{len(wrong)} of {len(misses)} were off:\n" + "\n".join(wrong[:10])
+
+
+check(sweep([seen_whole, seen_late, seen_with_gap]), off_by=0.1)
+check(sweep([seen_in_turns]), off_by=0.1)
+
+# A change to the plot can be too faint for the readings to show (see NOTES.md).
+changed = sweep([leak_changes], least_trusted=1 / 10)
+check(changed, off_by=0.1, allowed=len(changed) // 100)
+check(changed, off_by=0.25)
