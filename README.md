@@ -86,6 +86,8 @@ CO2, and the fall then levels off just as if the chamber leaked.
 The doubt catches errors that leave no scatter. Followed back to the lid's shutting, the fitted curve
 should begin at outdoor air, and the doubt is how far off the flux may be if it doesn't. That happens
 when a closure was only seen near its end, or began with the last one's air still in the chamber.
+Readings that stray from the curve for long stretches raise the doubt too, as when a leak starts or
+stops while the lid is shut.
 
 ## Your own site
 There are eight built-in chambers, p1 to p8. `--site FILE` replaces them with up to 64:

@@ -12,6 +12,16 @@ const min_loss = 1e-6
 // A curve isn't followed back across more time constants than this, as only noise would be left.
 const max_time_constants = 5.0
 
+// The residuals are averaged over this many stretches of a closure, to see if they drift.
+const stretch_count = 8
+
+// Noise alone gives more drift than this about once in a thousand closures.
+const max_chance_drift = 2.0
+
+// A curve of the wrong shape takes up most of its own misfit, so its slope is off by several times
+// what the drift shows. This was chosen by trial, on closures whose leak changes partway.
+const miss_per_drift = 5.0
+
 // A concentration, and how long after the lid shut the chamber held it.
 pub data Point { seconds: F64, ppm: F64 }
 
@@ -23,6 +33,10 @@ pub data Fit {
   loss: F64,  // per second
   loss_error: F64,
   r_squared: F64,
+
+  // How many times larger the errors would be if they were judged by whole stretches of points.
+  // It's about 1 if the curve has the right shape.
+  drift: F64,
 }
 
 // The points have to be in order of time, each later than the one before and than the lid's
@@ -40,7 +54,8 @@ pub fn fit_rise(points: [Point]) -> Fit? {
   // entirely, the determinant is zero, or below it by rounding.
   bend = centered(points.map(point => shape_change(point.seconds, loss)))
   determinant = dot(shape, shape) * dot(bend, bend) - dot(shape, bend).powi(2)
-  scale = if determinant > 0.0 { noise_variance(residuals) / determinant } else { F64.infinity() }
+  variance = noise_variance(residuals)
+  scale = if determinant > 0.0 { variance / determinant } else { F64.infinity() }
   spread = dot(rise, rise)
   Fit {
     start: mean(points.map(point => point.ppm - slope * shape_at(point.seconds, loss))),
@@ -53,12 +68,21 @@ pub fn fit_rise(points: [Point]) -> Fit? {
       (scale * dot(shape, shape)).sqrt() / slope.abs()
     },
     r_squared: if spread == 0.0 { 0.0 } else { 1.0 - dot(residuals, residuals) / spread },
+    drift: if variance == 0.0 { 0.0 } else { (stretch_variance(residuals) / variance).sqrt() },
   }
 }
 
-// How far off the slope may be, given that the chamber should have begun at `expected_start`. The
-// standard errors can't show this, as they only measure scatter around the curve.
+// How far off the slope may be, if the curve doesn't begin at `expected_start` or the points drift
+// away from it. The standard errors can't show this, as they only measure scatter around the curve.
 pub fn Fit.slope_doubt(self, points: [Point], expected_start: F64) -> F64 {
+  max(@doubt_from_start(points, expected_start), @doubt_from_drift())
+}
+
+fn Fit.doubt_from_drift(self) -> F64 {
+  if @drift > max_chance_drift { miss_per_drift * @drift * @slope_error } else { 0.0 }
+}
+
+fn Fit.doubt_from_start(self, points: [Point], expected_start: F64) -> F64 {
   // If it really began elsewhere, it was losing that excess at the rate `loss` from the outset. If
   // it didn't, the curve is bent wrongly, and strayed that far on its way back from the points. A
   // slope that goes steadily wrong over such a way ends up off by twice its average.
@@ -122,6 +146,19 @@ fn noise_variance(residuals: [F64]) -> F64 {
   if squares == 0.0 { return 0.0 }
   likeness = max(dot(residuals[1..], residuals[..residuals.size - 1]) / squares, 0.0)
   squares / F64(residuals.size - 3) * (1.0 + likeness) / (1.0 - likeness)
+}
+
+// The same variance, from the sums of long stretches. A slow drift adds up there, even if it's too
+// small to be seen from one point to the next.
+fn stretch_variance(residuals: [F64]) -> F64 {
+  var squares = 0.0
+  for at in 0..stretch_count {
+    stretch =
+      residuals[at * residuals.size / stretch_count..(at + 1) * residuals.size / stretch_count]
+    squares += stretch.sum().powi(2) / F64(stretch.size)
+  }
+
+  squares / F64(stretch_count - 3)
 }
 
 fn centered(take values: List<F64>) -> List<F64> {

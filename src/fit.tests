@@ -31,10 +31,30 @@ test "a slope is in doubt by how far from the expected start its curve begins, e
     loss: 0.01,
     loss_error: 0.0,
     r_squared: 1.0,
+    drift: 1.0,
   }
 
   expect fit.slope_doubt(points, 430.0) == 0.0
   expect fit.slope_doubt(points, each(420.0, 440.0)).is_near(0.1 + (1.0 + 0.2) / 2.0, 1e-9)
+}
+
+test "a slope is in doubt once its points drift from the curve by more than noise explains" {
+  points = points_of(13, 100, t => 420.0 + t)
+  fit = Fit { ..fitted(points), start: 420.0, slope_error: 0.5 }
+  expect Fit { ..fit, drift: 2.0 }.slope_doubt(points, 420.0) == 0.0
+  expect Fit { ..fit, drift: 2.5 }.slope_doubt(points, 420.0) == 6.25
+}
+
+test "noise alone seldom looks like drift, and a slow wave that's smaller than the noise does" {
+  var rng = random.new(7), by_chance = 0, by_wave = 0
+  for _ in 0..200 {
+    var points = points_of(13, 400, t => 420.0 + 50.0 * (1.0 - (-0.002 * t).exp()) + rng.normal())
+    by_chance += Int(fitted(points).drift > max_chance_drift)
+    for edit point in points { point.ppm += 0.9 * (point.seconds / 40.0).sin() }
+    by_wave += Int(fitted(points).drift > max_chance_drift)
+  }
+
+  expect by_chance <= 2 and by_wave > 190
 }
 
 test "nine points are too few, and ten are enough" {

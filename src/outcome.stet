@@ -29,7 +29,7 @@ pub type Flag =
 pub data Rate {
   flux: F64,
   flux_error: F64,
-  flux_doubt: F64,  // How far off it may be because the curve doesn't lead back to outdoor air.
+  flux_doubt: F64,  // How far off it may be because the curve has the wrong start or shape.
   loss: F64,
   loss_error: F64,
   r_squared: F64,

@@ -116,6 +116,7 @@ test "a rate's numbers and their errors are converted alike" {
     loss: 0.5,
     loss_error: 0.125,
     r_squared: 0.75,
+    drift: 1.0,
   }
 
   points = [Point { seconds: 4.0, ppm: 430.0 }, Point { seconds: 4.0, ppm: 425.0 }]
