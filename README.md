@@ -108,9 +108,9 @@ A chamber needs only a name and a tube, of up to 200 m. The defaults are 20 °C,
 These hold for any sequence of commands and rounds.
 - At most one valve is open, and exactly one whenever the pump runs. So the pump never pulls against
   closed valves. In each second of pumping, air is drawn from that valve's chamber and no other.
-- Each sample that enters a fit was taken after its own chamber, and no other, had fed the analyzer
-  for its tube's delay and 20 s more. The longer wait after very different air, and that the air has
-  then cleared, are only tested.
+- Each sample that enters a fit is a reading that the analyzer gave after its own chamber, and no
+  other, had fed it for its tube's delay and 20 s more. The longer wait after very different air, and
+  that the air has then cleared, are only tested.
 - No lid stays shut for more of the instrument's seconds than its limit, and that's the lid that the
   simulated air is told of. What the air does under it, and keeping those seconds in step with real
   time, are only tested.

@@ -15,6 +15,9 @@ pub fn clearing_seconds(chamber: Chamber) -> Int {
   chamber.delay() + flush_seconds
 }
 
+// The chamber that fed the analyzer in one second, and the reading at the end of it.
+pub data Second { feeder: ChamberIndex?, ppb: Int }
+
 pub type Feed {
   pub readonly source: ChamberIndex? = none,
 
@@ -26,11 +29,13 @@ pub type Feed {
   lowest_ppb: Int = 0,
   highest_ppb: Int = 0,
 
-  // The chamber that fed the analyzer in each second since the start.
-  pub readonly history: ProofOnly<List<ChamberIndex?>> = proof_only([]),
+  // Each second since the start.
+  pub readonly history: ProofOnly<List<Second>> = proof_only([]),
 }
   claim @seconds <= @history.size
-  claim every second in @history.size - @seconds..@history.size { @history[second] == @source }
+  claim every second in @history.size - @seconds..@history.size {
+    @history[second].feeder == @source
+  }
 
 pub fn Feed.new() -> Feed { Feed {} }
 
@@ -47,12 +52,12 @@ pub fn Feed.has_cleared(self, source: Chamber) -> Bool {
 
 // Records one second, at the end of which the analyzer read `ppb`.
 pub fn Feed.tick(edit self, feeder: ChamberIndex?, ppb: Int) {
-  claim @history == old @history + [feeder]
+  claim @history == old @history + [Second { feeder, ppb }]
 
   is_unbroken = feeder == @source
   @seconds = if is_unbroken { @seconds + 1 } else { 1 }
   @lowest_ppb = if is_unbroken { min(@lowest_ppb, ppb) } else { ppb }
   @highest_ppb = if is_unbroken { max(@highest_ppb, ppb) } else { ppb }
   @source = feeder
-  @history = proof_only(@history + [feeder])
+  @history = proof_only(@history + [Second { feeder, ppb }])
 }

@@ -1,5 +1,6 @@
 // Turns a complete closure into its result: a rate of emission, and what's doubtful about it.
 import ./air
+import ./feed { Second }
 import ./fit { Fit, Point }
 import ./sampler { is_clean, Closure, ClosureId }
 import ./site { ChamberIndex, Site }
@@ -45,11 +46,10 @@ pub data Outcome {
   rate: Rate?,
 }
 
-// `feeders` has the chamber that fed the analyzer in each second so far.
-pub fn assess(closure: Closure, site: Site, feeders: ProofOnly<List<ChamberIndex?>>) -> Outcome {
+pub fn assess(closure: Closure, site: Site, history: ProofOnly<List<Second>>) -> Outcome {
   // No sample from before the previous chamber's air had cleared enters a fit.
   proved require closure.chamber < site.chambers.size
-    and is_clean(closure, site.chambers[closure.chamber], feeders)
+    and is_clean(closure, site.chambers[closure.chamber], history)
 
   claim result.id == closure.id and result.chamber == closure.chamber
   claim result.shut_at == closure.shut_at and result.opened_at == closure.opens_at

@@ -1,6 +1,6 @@
 // The lids, the closures that they make, and which readings belong to each closure. Times are
 // seconds since the instrument started.
-import ./feed { clearing_seconds, Feed }
+import ./feed { clearing_seconds, Feed, Second }
 import ./rejection { Rejection }
 import ./site { Chamber, ChamberIndex, Site }
 
@@ -64,13 +64,14 @@ pub spec fn stations_working_on(stations: [Station], id: ClosureId) -> Int {
   stations.count(station => station.closure?.id == id)
 }
 
-// For each of the closure's samples, its own chamber and no other had been feeding the analyzer for
-// the whole clearing time.
-pub spec fn is_clean(closure: Closure, chamber: Chamber, history: [ChamberIndex?]) -> Bool {
+// Each of the closure's samples is what the analyzer read at that time, when its own chamber and no
+// other had been feeding it for the whole clearing time.
+pub spec fn is_clean(closure: Closure, chamber: Chamber, history: [Second]) -> Bool {
   every sample in closure.samples {
     clearing_seconds(chamber) <= sample.at <= history.size
+      and history[sample.at - 1].ppb == sample.ppb
       and every second in sample.at - clearing_seconds(chamber)..sample.at {
-        history[second] == closure.chamber
+        history[second].feeder == closure.chamber
       }
   }
 }
@@ -167,7 +168,7 @@ pub fn Sampler.cleared_chamber(self) -> ChamberIndex? {
 // Plays one second, in which `feeder` fed the analyzer and at the end of which it read `ppb`.
 // Returns the closures that are now complete, to be fitted.
 pub fn Sampler.tick(edit self, feeder: ChamberIndex?, ppb: Int) -> List<Closure> {
-  claim @now == old @now + 1 and @feed.history == old @feed.history + [feeder]
+  claim @now == old @now + 1 and @feed.history == old @feed.history + [Second { feeder, ppb }]
   claim every index, before in old @stations {
     @stations[index].seconds_shut
       == if before.is_shut(old @now) { before.seconds_shut + 1 } else { 0 }

@@ -2,6 +2,7 @@
 // leaves the state as it was.
 import shared_state { SharedState, Visitor }
 import ./air { Air, Flux, Leak, Wind }
+import ./feed { Second }
 import ./logbook { Capacity, Logbook }
 import ./manifold { Manifold }
 import ./outcome
@@ -82,8 +83,9 @@ pub fn State.advance(edit self, seconds: Int) {
 
 // Plays one second.
 fn State.tick(edit self) {
-  // The sampler judges its samples by what the valves and the pump really did.
-  claim @sampler.feed.history == old @sampler.feed.history + [@manifold.feeder()]
+  // The sampler judges its samples by what the valves, the pump and the analyzer really did.
+  claim @sampler.feed.history
+    == old @sampler.feed.history + [Second { feeder: @manifold.feeder(), ppb: @air.reading_ppb }]
 
   // Air is drawn from the chamber whose valve is open, if the pump runs, and from no other.
   claim every index, plot in @air.plots {
