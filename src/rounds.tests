@@ -105,6 +105,22 @@ test "canceling a round opens its lid, and the closure still gets a result" {
   expect send(edit state, "CANCEL 1") == "ERR missing"
 }
 
+test "a round shuts each lid for just the time that was asked for" {
+  var state = demo_state()
+  seconds = each(1, 2, 300)
+  send_all(edit state, ["ROUND p1,p8 {seconds}", "ADVANCE 1000"])
+  durations = results(edit state).map(line => number(line, "opened") - number(line, "shut"))
+  expect durations == [F64(seconds), F64(seconds)]
+}
+
+// A caller that cancels a round by an old id mustn't drop someone else's.
+test "a round's id is never used again" {
+  var state = demo_state()
+  send_all(edit state, ["ROUND p1 60", "ROUND p2 60 IN 999", "ADVANCE 200", "CANCEL 2"])
+  expect send(edit state, "ROUND p3 60") == "OK 3"
+  expect send(edit state, "CANCEL {each(1, 2)}") == "ERR missing"
+}
+
 test "a round that can't be run is refused" {
   var state = demo_state()
   for (line, rejection) in [

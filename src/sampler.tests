@@ -101,6 +101,13 @@ test "the line takes longer to clear of air that's over 200 ppm from the new" {
   expect sampler.cleared_chamber() == p6
 }
 
+test "air that was cleared before the last switch doesn't delay the next clearing" {
+  var sampler = demo_sampler()
+  _ = sampler.tick(0, each(-1, 1) * 350_000_000)
+  _ = sampler.run(p6, 50)
+  expect sampler.cleared_chamber() == p6
+}
+
 test "STATUS says when the line has cleared" {
   var state = demo_state()
   send_all(edit state, ["ADVANCE 100", "VALVE p6 OPEN"])

@@ -78,6 +78,8 @@ pub fn State.set_leak(edit self, index: ChamberIndex, leak: Leak) { @air.plots[i
 pub fn State.set_wind(edit self, index: ChamberIndex, wind: Wind) { @air.plots[index].wind = wind }
 
 pub fn State.advance(edit self, seconds: Int) {
+  claim @sampler.now == old @sampler.now + max(seconds, 0)
+
   for _ in 0..seconds { @tick() }
 }
 
