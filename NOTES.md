@@ -4,9 +4,12 @@
 - **Can a rate be trusted if its plot changed while the lid was shut?** The fit takes the flux and
   the leak to be steady, and sees only the readings. A change is flagged if it shows in them, but a
   faint one may not. Of the rates that aren't `poor`, about 1 in 100 is over 10% off when the leak
-  changes, the worst by about 20%. When the flux changes, about 1 in 250 is that far outside both of
-  its values. So rule 6 isn't met for those. The server could flag every closure that a `PLOT`
-  command touched, but a real instrument couldn't, so it doesn't.
+  changes, seldom by over 20% and at worst by about 35%. When the flux changes, about 1 in 250 is over
+  10% outside both of its values. So rule 6 isn't met for those. The server could flag every closure
+  that a `PLOT` command touched, but a real instrument couldn't, so it doesn't.
+- **Should a chamber be aired for longer after a very high rise?** After 30 s it still holds a 400th
+  of its last closure's excess. A much fainter closure that follows at once is then `poor`, by a
+  check that takes outdoor air to be 420 ppm. Longer airing would save those rates, and slow rounds.
 - **Does "exactly one chamber" hold with the pump off?** SPEC.md also speaks of closed valves, so
   it's read as: never more than one valve is open, and exactly one while the pump runs. With the
   pump off, nothing feeds the analyzer, and a caller may close the last valve.

@@ -135,3 +135,4 @@ or a closure is fitted, is only tested.
 
 `stet prove` checks the proofs, and `stet test --scripts` runs the tests. For a longer search for a
 wrong rate, run test/trust.py with `PROGRAM` set to the built server, a free `PORT` and `SITES=1000`.
+Expect it to find some: noise takes about one steady rate in 50,000 just past 10%.

@@ -12,7 +12,7 @@ const min_loss = 1e-6
 // A curve isn't followed back across more time constants than this, as only noise would be left.
 const max_time_constants = 5.0
 
-// The residuals are averaged over this many stretches of a closure, to see if they drift.
+// The residuals are summed over this many stretches of a closure, to see if they drift.
 const stretch_count = 8
 
 // Noise alone gives more drift than this about once in a thousand closures.

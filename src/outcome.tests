@@ -167,8 +167,8 @@ test "a rate with no flag is within a tenth of the truth, and most ordinary clos
   expect trusted > 60
 }
 
-// The trace of p1's air that's left after clearing bends these 33 samples, and the bend is followed
-// back over four minutes. The rates come out 7% high on average, with errors of under 3%.
+// A curve through these 26 samples is followed back over four minutes, so the least bend in it
+// takes a rate far off.
 test "a closure that's only seen near its end is flagged if its rate is far off" {
   var state = demo_state(), far_off = 0
   send_all(edit state, ["PLOT p2 FLUX 60"])
