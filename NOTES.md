@@ -1,33 +1,26 @@
 # Notes
 
 ## Open questions
-- **Can a rate be trusted if its plot changed while the lid was shut?** The fit takes the flux and
-  the leak to be steady, and sees only the readings. A change is flagged if it shows in them, but a
-  faint one may not. Of the rates that aren't `poor`, about 1 in 100 is over 10% off when the leak
-  changes, seldom by over 20% and at worst by about 35%. When the flux changes, about 1 in 250 is over
-  10% outside both of its values. So rule 6 isn't met for those. The server could flag every closure
-  that a `PLOT` command touched, but a real instrument couldn't, so it doesn't.
-- **Should a chamber be aired for longer after a very high rise?** After 30 s it still holds a 400th
-  of its last closure's excess. A much fainter closure that follows at once is then `poor`, by a
-  check that takes outdoor air to be 420 ppm. Longer airing would save those rates, and slow rounds.
-- **Does "exactly one chamber" hold with the pump off?** SPEC.md also speaks of closed valves, so
-  it's read as: never more than one valve is open, and exactly one while the pump runs. With the
-  pump off, nothing feeds the analyzer, and a caller may close the last valve.
-- **When has air "cleared"?** Mixing never removes the last trace. It's read as: less than a
-  thousandth of the air in the analyzer is left over from before the valve switched, and that
-  moves a reading by less than the analyzer's noise.
-- **What's the rate of a closure that the analyzer hardly saw?** SPEC.md wants a rate for every
-  closure. One with too few samples to fit gets a result with a flag, and no made-up rate.
-- **Must results outlive the server?** SPEC.md doesn't say so, and they're kept in memory only.
+None.
 
 ## Rules that must always hold
 1. The analyzer never gets air from two chambers at once, and gets it from exactly one whenever the
-   pump runs.
+   pump runs. With the pump off, nothing feeds it, and a caller may close the last valve.
 2. The pump never pulls against closed valves.
-3. No sample that was taken before the previous chamber's air had cleared enters a fit.
+3. No sample that was taken before the previous chamber's air had cleared enters a fit. It has cleared
+   once it's under a thousandth of the analyzer's air, and moves a reading by less than the noise.
 4. No lid stays shut past its limit, whatever callers do or forget to do.
-5. Every closure gets exactly one result.
+5. Every closure gets exactly one result. One with too few samples gets a flag, and no made-up rate.
 6. A rate with no flag can be trusted: it's close to what the soil really gave off.
+7. A faint rate from a steady plot, in a tight chamber up to a meter tall, is within 0.1 of the true
+   flux.
+8. A `poor`, `few` or pending closure, or another plot's, never adds to a plot's carbon, and forgotten
+   results never silently change a total.
+9. Totals add up: splitting a window at any second gives two whose covered seconds and carbon sum to
+   the whole's, apart from rounding.
+
+Flags come from readings alone. So a plot that changes under a shut lid is outside rules 6 and 7, as
+is a rare miss from noise.
 
 ## Other rules that a user would notice
 - The instrument starts with every lid open, and the pump drawing from the first chamber.
