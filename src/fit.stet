@@ -56,7 +56,6 @@ pub fn fit_rise(points: [Point]) -> Fit? {
   determinant = dot(shape, shape) * dot(bend, bend) - dot(shape, bend).powi(2)
   variance = noise_variance(residuals)
   scale = if determinant > 0.0 { variance / determinant } else { F64.infinity() }
-  spread = dot(rise, rise)
   Fit {
     start: mean(points.map(point => point.ppm - slope * shape_at(point.seconds, loss))),
     slope,
@@ -67,7 +66,7 @@ pub fn fit_rise(points: [Point]) -> Fit? {
     } else {
       (scale * dot(shape, shape)).sqrt() / slope.abs()
     },
-    r_squared: if spread == 0.0 { 0.0 } else { 1.0 - dot(residuals, residuals) / spread },
+    r_squared: share_explained(rise, residuals),
     drift: if variance == 0.0 { 0.0 } else { (stretch_variance(residuals) / variance).sqrt() },
   }
 }
@@ -87,6 +86,32 @@ fn Fit.doubt_from_start(self, points: [Point], expected_start: F64) -> F64 {
   // it didn't, the curve is bent wrongly, and strayed that far on its way back from the points. A
   // slope that goes steadily wrong over such a way ends up off by twice its average.
   (@start - expected_start).abs() * (@loss + mean(points.map(point => 2.0 / point.seconds)))
+}
+
+// A straight line, for a rise that's too faint to show how it bends.
+pub data Line {
+  start: F64,  // ppm
+  slope: F64,  // ppm per second
+  slope_error: F64,
+  scatter: F64,  // The standard deviation of the residuals, in ppm.
+  r_squared: F64,
+}
+
+// Fits by ordinary least squares. The points have to be as `fit_rise` needs them.
+pub fn fit_line(points: [Point]) -> Line {
+  require points.size >= min_points
+
+  rise = centered(points.map(point => point.ppm))
+  times = centered(points.map(point => point.seconds))
+  (slope, residuals) = regress(rise, times)
+  variance = dot(residuals, residuals) / F64(points.size - 2)
+  Line {
+    start: mean(points.map(point => point.ppm - slope * point.seconds)),
+    slope,
+    slope_error: (variance / dot(times, times)).sqrt(),
+    scatter: variance.sqrt(),
+    r_squared: share_explained(rise, residuals),
+  }
 }
 
 // The rise after this long, for a slope of 1.
@@ -137,6 +162,11 @@ fn best_loss(max_loss: F64, cost: fn(F64) -> F64) -> F64 {
 fn regress(rise: [F64], shape: [F64]) -> (F64, List<F64>) {
   slope = dot(rise, shape) / dot(shape, shape)
   (slope, List.filled_by(rise.size, at => rise[at] - slope * shape[at]))
+}
+
+fn share_explained(rise: [F64], residuals: [F64]) -> F64 {
+  spread = dot(rise, rise)
+  if spread == 0.0 { 0.0 } else { 1.0 - dot(residuals, residuals) / spread }
 }
 
 // Gusts, or a curve of the wrong shape, make neighboring residuals alike. The samples are then

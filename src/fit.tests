@@ -134,3 +134,21 @@ test "however the readings are spaced, an error is never negative or NaN" (
   fit = fitted(points)
   expect fit.slope.is_finite() and fit.slope_error >= 0.0 and fit.loss_error >= 0.0
 }
+
+// The bumps are even about the middle and add up to nothing, so they're the residuals. Their
+// squares add up to 4, and those of the centered times to 82.5.
+test "a line has the numbers of ordinary least squares" {
+  slope = each(0.5, -2.0)
+  var points = points_of(13, 10, t => 421.0 + slope * t)
+  for at, bump in [1.0, 0.0, 0.0, 0.0, -1.0, -1.0, 0.0, 0.0, 0.0, 1.0] { points[at].ppm += bump }
+  line = fit_line(points)
+  expect line.start.is_near(421.0, 1e-9) and line.slope.is_near(slope, 1e-9)
+  expect line.scatter.is_near((4.0 / 8.0).sqrt(), 1e-9)
+  expect line.slope_error.is_near((4.0 / 8.0 / 82.5).sqrt(), 1e-9)
+  expect line.r_squared.is_near(1.0 - 4.0 / (4.0 + 82.5 * slope * slope), 1e-9)
+}
+
+test "readings that never change give a flat line" {
+  expect fit_line(points_of(13, 50, _ => 420.0))
+    == Line { start: 420.0, slope: 0.0, slope_error: 0.0, scatter: 0.0, r_squared: 0.0 }
+}
