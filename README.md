@@ -78,6 +78,7 @@ lost its air, in percent a minute, of which the soil accounts for about 2.
 |-|-|
 | `leak` | The loss is over 10, and over three of its own standard errors. The rate allows for it |
 | `poor` | The error is 3% of the flux or more, as with gusts, a short closure or hardly any rise. Or the doubt is 5% or more |
+| `faint` | It would be `poor` alone, but a straight line gives a small, sure rate (see below) |
 | `few` | There were under 10 samples, so there's no rate |
 
 A closure with a reading under 10 ppm is `poor`, and never `leak`. Its soil may have taken up all the
@@ -88,6 +89,17 @@ should begin at outdoor air, and the doubt is how far off the flux may be if it 
 when a closure was only seen near its end, or began with the last one's air still in the chamber.
 Readings that stray from the curve for long stretches raise the doubt too, as when a leak starts or
 stops while the lid is shut.
+
+### Faint rates
+Cold or dry soil gives too small a rise for a curve. So where a closure would be flagged `poor` alone,
+a straight line is fitted to the same samples, by ordinary least squares. The closure is `faint`
+instead if all of these hold:
+- The line's flux is strictly between -1 and 1, and its standard error is under 0.01.
+- The residuals' standard deviation is under 0.3 ppm.
+- Followed back to the lid's shutting, the line is less than 0.3 ppm from outdoor air.
+
+Its result shows the line's flux, error and r2, with `loss=-`. **Such readings can't show a leak, so a
+leaking chamber's faint rate may be far too small.**
 
 ## Your own site
 There are eight built-in chambers, p1 to p8. `--site FILE` replaces them with up to 64:

@@ -15,6 +15,7 @@ import ./talk
 
 // Every fit goes through the function that only takes samples of cleared air.
 claim never uses fit.fit_rise except [outcome.assess]
+claim never uses fit.fit_line except [outcome.assess]
 
 data Options is cli.Cli {
   listen: net.Address,  // where callers connect

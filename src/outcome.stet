@@ -1,7 +1,7 @@
 // Turns a complete closure into its result: a rate of emission, and what's doubtful about it.
 import ./air
 import ./feed { Second }
-import ./fit { Fit, Point }
+import ./fit { Fit, Line, Point }
 import ./sampler { is_clean, Closure, ClosureId }
 import ./site { ChamberIndex, Site }
 
@@ -21,10 +21,18 @@ const max_relative_doubt = 0.05
 // fit would take for a leak.
 const empty_ppm = 10.0
 
+// A faint rate's size, its standard error, its scatter and how far from outdoor air its line begins
+// all have to be under these.
+const max_faint_flux = 1.0
+const max_faint_error = 0.01
+const max_faint_scatter_ppm = 0.3
+const max_faint_offset_ppm = 0.3
+
 pub type Flag =
-  | few   // There were too few samples to fit.
-  | leak  // The rise leveled off faster than the soil can explain.
-  | poor  // The samples don't pin the rate down.
+  | few    // There were too few samples to fit.
+  | leak   // The rise leveled off faster than the soil can explain.
+  | poor   // The samples don't pin the rate down.
+  | faint  // The rise is too small for a curve, but a straight line fits it well.
 
 // A flux is in µmol per m² per second, and a loss in percent of the chamber's air per minute.
 pub data Rate {
@@ -37,6 +45,9 @@ pub data Rate {
   lowest_ppm: F64,  // Of the readings that it was fitted to.
 }
 
+// The rate by a straight line through the same readings.
+pub data LineRate { flux: F64, flux_error: F64, r_squared: F64, scatter_ppm: F64, start_ppm: F64 }
+
 pub data Outcome {
   id: ClosureId,
   chamber: ChamberIndex,
@@ -44,6 +55,7 @@ pub data Outcome {
   opened_at: Int,
   sample_count: Size,
   rate: Rate?,
+  line: LineRate? = none,  // It's only fitted if `rate` is poor, and has no other flag.
 }
 
 pub fn assess(closure: Closure, site: Site, history: ProofOnly<List<Second>>) -> Outcome {
@@ -63,6 +75,10 @@ pub fn assess(closure: Closure, site: Site, history: ProofOnly<List<Second>>) ->
     }
   }
 
+  // Every rate that would be poor alone gets a second chance, from the same points.
+  claim (result.line is not none) == (result.rate is some(curve) and curve.is_only_poor())
+  claim before fit.fit_line(fitted) { fit.fit_rise(fitted) returned _ }
+
   chamber = site.chambers[closure.chamber]
 
   // Each reading is moved back to the time when the chamber held that air.
@@ -72,7 +88,13 @@ pub fn assess(closure: Closure, site: Site, history: ProofOnly<List<Second>>) ->
     ppm: F64(sample.ppb) / 1_000.0,
   })
 
-  rate = fit.fit_rise(points).map(found => to_rate(found, points, site.rise_per_flux(chamber)))
+  rise_per_flux = site.rise_per_flux(chamber)
+  rate = fit.fit_rise(points).map(found => to_rate(found, points, rise_per_flux))
+  line: LineRate? = if rate is some(curve) and curve.is_only_poor() {
+    to_line_rate(fit.fit_line(points), rise_per_flux)
+  } else {
+    none
+  }
 
   Outcome {
     id: closure.id,
@@ -81,6 +103,7 @@ pub fn assess(closure: Closure, site: Site, history: ProofOnly<List<Second>>) ->
     opened_at: closure.opens_at,
     sample_count: points.size,
     rate,
+    line,
   }
 }
 
@@ -96,6 +119,16 @@ fn to_rate(found: Fit, points: [Point], rise_per_flux: F64) -> Rate {
   }
 }
 
+fn to_line_rate(found: Line, rise_per_flux: F64) -> LineRate {
+  LineRate {
+    flux: found.slope / rise_per_flux,
+    flux_error: found.slope_error / rise_per_flux,
+    r_squared: found.r_squared,
+    scatter_ppm: found.scatter,
+    start_ppm: found.start,
+  }
+}
+
 pub fn Outcome.flags(self) -> List<Flag> {
   // The limits are written out as README.md gives them, so that a constant can't drift from it.
   claim result.has(:few) == (@rate is none)
@@ -104,24 +137,50 @@ pub fn Outcome.flags(self) -> List<Flag> {
       and rate.loss > 10.0
       and rate.loss > 3.0 * rate.loss_error
       and rate.lowest_ppm >= 10.0)
-  claim result.has(:poor)
+  claim (result.has(:poor) or result.has(:faint))
     == (@rate is some(rate)
       and not (rate.flux_error < 0.03 * rate.flux.abs()
         and rate.flux_doubt < 0.05 * rate.flux.abs()
         and rate.lowest_ppm >= 10.0))
+  claim result.has(:faint)
+    == ((result.has(:poor) or result.has(:faint))
+      and not result.has(:leak)
+      and @line is some(line)
+      and -1.0 < line.flux < 1.0
+      and line.flux_error < 0.01
+      and line.scatter_ppm < 0.3
+      and (line.start_ppm - 420.0).abs() < 0.3)
+  claim if result.has(:faint) { result.size == 1 }
 
   rate = @rate else return [:few]
-  if not rate.has_co2_left() { return [:poor] }
+  if @faint_rate() is not none { return [:faint] }
   var flags = List<Flag>()
   if rate.is_leaking() { flags.push(:leak) }
-  if not rate.is_precise() { flags.push(:poor) }
+  if rate.is_poor() { flags.push(:poor) }
   flags
 }
+
+// The line, if it takes the curve's place.
+pub fn Outcome.faint_rate(self) -> LineRate? {
+  line = try @line
+  if (try @rate).is_only_poor() and line.is_faint() { line } else { none }
+}
+
+fn LineRate.is_faint(self) -> Bool {
+  @flux.abs() < max_faint_flux
+    and @flux_error < max_faint_error
+    and @scatter_ppm < max_faint_scatter_ppm
+    and (@start_ppm - air.outdoor_ppm).abs() < max_faint_offset_ppm
+}
+
+fn Rate.is_only_poor(self) -> Bool { @is_poor() and not @is_leaking() }
+
+fn Rate.is_poor(self) -> Bool { not (@has_co2_left() and @is_precise()) }
 
 fn Rate.has_co2_left(self) -> Bool { @lowest_ppm >= empty_ppm }
 
 fn Rate.is_leaking(self) -> Bool {
-  @loss > max_tight_loss and @loss > leak_certainty * @loss_error
+  @has_co2_left() and @loss > max_tight_loss and @loss > leak_certainty * @loss_error
 }
 
 // A flat trace never passes, since still soil can't be told from a chamber with a gaping leak.

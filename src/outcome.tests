@@ -78,8 +78,8 @@ const sound_rate = Rate {
   lowest_ppm: 420.0,
 }
 
-fn flags_of(rate: Rate) -> List<Flag> {
-  Outcome { id: 1, chamber: 0, shut_at: 0, opened_at: 120, sample_count: 98, rate }.flags()
+fn flags_of(rate: Rate, line: LineRate? = none) -> List<Flag> {
+  Outcome { id: 1, chamber: 0, shut_at: 0, opened_at: 120, sample_count: 98, rate, line }.flags()
 }
 
 test "a leak is a loss of over 10, and of over three standard errors" {
@@ -131,9 +131,10 @@ test "a rate's numbers and their errors are converted alike" {
   }
 }
 
-test "gusts, still soil, a gaping leak or a short closure make a poor fit" {
-  trial =
-    each(Trial { wind: 20.0 }, Trial { flux: 0.0 }, Trial { leak: 1_000.0 }, Trial { seconds: 48 })
+test "still soil is faint" { expect measure(Trial { flux: 0.0 }).flags() == [:faint] }
+
+test "gusts, a gaping leak or a short closure make a poor fit" {
+  trial = each(Trial { wind: 20.0 }, Trial { leak: 1_000.0 }, Trial { seconds: 48 })
   expect measure(trial).flags().has(:poor)
 }
 
@@ -327,4 +328,72 @@ test "a leak that stops partway through makes a poor fit" {
   )
   expect outcome.flags() == [:poor]
   expect not outcome.has_flux(0.5, 0.1)
+}
+
+test "a blank plot gets a faint rate" {
+  var state = demo_state()
+  send_all(edit state, ["PLOT p1 FLUX 0", "ROUND p1 120", "ADVANCE 200"])
+  result = send(edit state, "RESULT 1")
+  expect field(result, "samples") == "101"
+  expect number(result, "flux").is_near(0.0005, 0.001)
+  expect number(result, "error").is_near(0.003, 0.001)
+  expect number(result, "r2") < 0.001
+  expect field(result, "loss") == "-" and field(result, "flags") == "faint"
+}
+
+test "a gaping leak, gusts or a short closure leave a small rate poor, with its curve's numbers" {
+  var state = demo_state()
+  send_all(edit state, [
+    "PLOT p1 LEAK 1000", "PLOT p2 FLUX 0.1", "PLOT p2 WIND 5", "PLOT p3 FLUX 0.1",
+  ])
+  send_all(edit state, ["ROUND p1,p2 120", "ROUND p3 40", "ADVANCE 900"])
+  expect send(edit state, "RESULTS") == """
+    OK 3
+    1 p1 shut=25 opened=145 samples=101 flux=0.272 error=0.565 loss=521.4 r2=0.0679 flags=poor
+    2 p2 shut=176 opened=296 samples=98 flux=1100.620 error=11551.991 loss=2307.7 r2=0.0997 flags=poor
+    3 p3 shut=335 opened=375 samples=18 flux=0.016696 error=0.709842 loss=84.7 r2=0.0036 flags=poor
+    """
+}
+
+const poor_rate = Rate { ..sound_rate, flux_error: 50.0 }
+
+const flat_line = LineRate {
+  flux: 0.0,
+  flux_error: 0.0,
+  r_squared: 0.0,
+  scatter_ppm: 0.2,
+  start_ppm: 420.0,
+}
+
+test "a line is faint just inside each of its limits, and poor past it" {
+  sign = each(1.0, -1.0)
+  (inside, past) = each(
+    (LineRate { ..flat_line, flux: sign * 0.999 }, LineRate { ..flat_line, flux: sign }),
+    (LineRate { ..flat_line, flux_error: 0.00999 }, LineRate { ..flat_line, flux_error: 0.01 }),
+    (LineRate { ..flat_line, scatter_ppm: 0.299 }, LineRate { ..flat_line, scatter_ppm: 0.3 }),
+    (
+      LineRate { ..flat_line, start_ppm: 420.0 + sign * 0.299 },
+      LineRate { ..flat_line, start_ppm: 420.0 + sign * 0.301 },
+    ),
+    (flat_line, LineRate { ..flat_line, flux: F64.nan() }),
+  )
+  expect flags_of(poor_rate, inside) == [:faint]
+  expect flags_of(poor_rate, past) == [:poor]
+}
+
+test "only a rate that would be poor alone can be faint" {
+  expect flags_of(sound_rate, flat_line) == []
+  expect flags_of(Rate { ..sound_rate, loss: 30.0 }, flat_line) == [:leak]
+  expect flags_of(Rate { ..poor_rate, loss: 30.0 }, flat_line) == [:leak, :poor]
+}
+
+test "a line's flux and its error are converted alike" {
+  found = Line { start: 421.0, slope: 3.0, slope_error: 0.25, scatter: 0.125, r_squared: 0.75 }
+  expect to_line_rate(found, 0.5) == LineRate {
+    flux: 6.0,
+    flux_error: 0.5,
+    r_squared: 0.75,
+    scatter_ppm: 0.125,
+    start_ppm: 421.0,
+  }
 }

@@ -93,12 +93,18 @@ fn describe_closure(state: State, id: ClosureId) -> Text {
 
 fn describe_rate(outcome: Outcome) -> Text {
   rate = outcome.rate else return "flux=- error=- loss=- r2=-"
+  if outcome.faint_rate() is some(line) {
+    return describe_fit(line.flux, line.flux_error, "-", line.r_squared)
+  }
 
+  describe_fit(rate.flux, rate.flux_error, rate.loss.to_fixed(1), rate.r_squared)
+}
+
+fn describe_fit(flux: F64, flux_error: F64, loss: Str, r_squared: F64) -> Text {
   // A long closure can measure a flux of 0.001, which three places would round away.
-  places = if rate.flux.abs() < 0.1 { 6 } else { 3 }
-  error = if rate.flux_error.is_finite() { rate.flux_error.to_fixed(places) } else { "-" }
-  "flux={rate.flux.to_fixed(places)} error={error} loss={rate.loss.to_fixed(1)} "
-    + "r2={rate.r_squared.to_fixed(4)}"
+  places = if flux.abs() < 0.1 { 6 } else { 3 }
+  error = if flux_error.is_finite() { flux_error.to_fixed(places) } else { "-" }
+  "flux={flux.to_fixed(places)} error={error} loss={loss} r2={r_squared.to_fixed(4)}"
 }
 
 fn sample_lines(state: State, id: ClosureId) -> List<Text> {
