@@ -1,7 +1,13 @@
 # Notes
 
 ## Open questions
-None.
+- **Is it right that a few closures stay `poor` though they meet the ticket's three tests for
+  `faint`?** Those tests alone break rule 7. Even a tight chamber loses about 2% a minute to the soil,
+  which flattens a long closure's line, and a gap in the readings hides the bend: a true 1.52 came
+  out as a faint 0.97. Rule 7 was kept, so a closure stays `poor` if that loss and three standard
+  errors could take its line 0.1 off. That never touches a closure of up to 300 s that's seen whole.
+  It's not applied to chambers over a meter tall, which rule 7 leaves out. Correcting the line for
+  the soil's loss would save those rates, but they would no longer be the line's own flux.
 
 ## Rules that must always hold
 1. The analyzer never gets air from two chambers at once, and gets it from exactly one whenever the

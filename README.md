@@ -97,6 +97,9 @@ instead if all of these hold:
 - The line's flux is strictly between -1 and 1, and its standard error is under 0.01.
 - The residuals' standard deviation is under 0.3 ppm.
 - Followed back to the lid's shutting, the line is less than 0.3 ppm from outdoor air.
+- If the chamber is up to a meter tall, the soil's own loss and three standard errors together can't
+  take the line's flux 0.1 off. This matters for long closures, mostly ones that were seen only in
+  part. A taller chamber's faint rate from such a closure may be far too small.
 
 Its result shows the line's flux, error and r2, with `loss=-`. **Such readings can't show a leak, so a
 leaking chamber's faint rate may be far too small.**

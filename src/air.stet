@@ -6,7 +6,7 @@ import ./site { ChamberIndex, Site }
 
 pub const outdoor_ppm = 420.0  // The instrument knows this, and checks each fit against it.
 const open_lid_exchange = 0.2  // How fast an open chamber trades air with the outdoors.
-const soil_exchange = 0.0003  // Even a tight chamber loses a little of its excess into the ground.
+pub const soil_exchange = 0.0003  // Even a tight chamber loses some of its excess into the ground.
 const tube_mixing = 0.02  // The share of a parcel that it trades with each neighbor as it moves.
 pub const analyzer_turnover = 1.0 / 3.0  // The share of its air that each parcel replaces.
 pub const analyzer_noise_ppm = 0.2

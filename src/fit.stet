@@ -22,6 +22,9 @@ const max_chance_drift = 2.0
 // what the drift shows. This was chosen by trial, on closures whose leak changes partway.
 const miss_per_drift = 5.0
 
+// Noise alone seldom takes a line's slope further off than this many standard errors.
+const max_chance_errors = 3.0
+
 // A concentration, and how long after the lid shut the chamber held it.
 pub data Point { seconds: F64, ppm: F64 }
 
@@ -102,7 +105,7 @@ pub fn fit_line(points: [Point]) -> Line {
   require points.size >= min_points
 
   rise = centered(points.map(point => point.ppm))
-  times = centered(points.map(point => point.seconds))
+  times = centered_times(points)
   (slope, residuals) = regress(rise, times)
   variance = dot(residuals, residuals) / F64(points.size - 2)
   Line {
@@ -113,6 +116,15 @@ pub fn fit_line(points: [Point]) -> Line {
     r_squared: share_explained(rise, residuals),
   }
 }
+
+// How far the line's slope may be from the rise at the lid's shutting, in a chamber with this loss.
+// The loss flattens the line, and a gap in the points can hide that from its scatter and its start.
+pub fn Line.slope_doubt(self, points: [Point], loss: F64) -> F64 {
+  (share_shown, _) = regress(centered_shape(points, loss), centered_times(points))
+  (@slope.abs() + max_chance_errors * @slope_error) / share_shown - @slope.abs()
+}
+
+fn centered_times(points: [Point]) -> List<F64> { centered(points.map(point => point.seconds)) }
 
 // The rise after this long, for a slope of 1.
 fn shape_at(seconds: F64, loss: F64) -> F64 { -(-loss * seconds).expm1() / loss }

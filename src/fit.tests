@@ -152,3 +152,12 @@ test "readings that never change give a flat line" {
   expect fit_line(points_of(13, 50, _ => 420.0))
     == Line { start: 420.0, slope: 0.0, slope_error: 0.0, scatter: 0.0, r_squared: 0.0 }
 }
+
+test "a line's doubt is what the loss took from its slope, and three standard errors" {
+  slope = each(0.5, -0.5)
+  all_points = points_of(13, 3_000, t => 420.0 + slope / 0.0003 * (1.0 - (-0.0003 * t).exp()))
+  points = all_points[..each(0, 20, 2_900)] + all_points[2_900..]
+  line = Line { ..fit_line(points), slope_error: 0.0 }
+  expect line.slope_doubt(points, 0.0003).is_near((slope - line.slope).abs(), 1e-9)
+  expect Line { ..line, slope_error: 0.25 }.slope_doubt(points, 1e-12).is_near(0.75, 1e-6)
+}

@@ -3,7 +3,7 @@ import ./air
 import ./feed { Second }
 import ./fit { Fit, Line, Point }
 import ./sampler { is_clean, Closure, ClosureId }
-import ./site { ChamberIndex, Site }
+import ./site { Chamber, ChamberIndex, Site }
 
 // In percent of the chamber's air per minute. The soil alone accounts for about 2.
 const max_tight_loss = 10.0
@@ -28,6 +28,11 @@ const max_faint_error = 0.01
 const max_faint_scatter_ppm = 0.3
 const max_faint_offset_ppm = 0.3
 
+// In a tight chamber up to this tall, a faint rate has to be this close to the true flux. The
+// limits above aren't enough for that (see NOTES.md).
+const max_promised_height_cm = 100.0
+const max_faint_doubt = 0.1
+
 pub type Flag =
   | few    // There were too few samples to fit.
   | leak   // The rise leveled off faster than the soil can explain.
@@ -46,7 +51,15 @@ pub data Rate {
 }
 
 // The rate by a straight line through the same readings.
-pub data LineRate { flux: F64, flux_error: F64, r_squared: F64, scatter_ppm: F64, start_ppm: F64 }
+pub data LineRate {
+  flux: F64,
+  flux_error: F64,
+  flux_doubt: F64,  // How far off it may be in a tight chamber.
+  r_squared: F64,
+  scatter_ppm: F64,
+  start_ppm: F64,
+  chamber_height_cm: F64,
+}
 
 pub data Outcome {
   id: ClosureId,
@@ -88,10 +101,9 @@ pub fn assess(closure: Closure, site: Site, history: ProofOnly<List<Second>>) ->
     ppm: F64(sample.ppb) / 1_000.0,
   })
 
-  rise_per_flux = site.rise_per_flux(chamber)
-  rate = fit.fit_rise(points).map(found => to_rate(found, points, rise_per_flux))
+  rate = fit.fit_rise(points).map(found => to_rate(found, points, site.rise_per_flux(chamber)))
   line: LineRate? = if rate is some(curve) and curve.is_only_poor() {
-    to_line_rate(fit.fit_line(points), rise_per_flux)
+    to_line_rate(fit.fit_line(points), points, site, chamber)
   } else {
     none
   }
@@ -119,13 +131,16 @@ fn to_rate(found: Fit, points: [Point], rise_per_flux: F64) -> Rate {
   }
 }
 
-fn to_line_rate(found: Line, rise_per_flux: F64) -> LineRate {
+fn to_line_rate(found: Line, points: [Point], site: Site, chamber: Chamber) -> LineRate {
+  rise_per_flux = site.rise_per_flux(chamber)
   LineRate {
     flux: found.slope / rise_per_flux,
     flux_error: found.slope_error / rise_per_flux,
+    flux_doubt: found.slope_doubt(points, air.soil_exchange) / rise_per_flux,
     r_squared: found.r_squared,
     scatter_ppm: found.scatter,
     start_ppm: found.start,
+    chamber_height_cm: F64(chamber.volume_ml) / F64(chamber.area_cm2),
   }
 }
 
@@ -149,7 +164,8 @@ pub fn Outcome.flags(self) -> List<Flag> {
       and -1.0 < line.flux < 1.0
       and line.flux_error < 0.01
       and line.scatter_ppm < 0.3
-      and (line.start_ppm - 420.0).abs() < 0.3)
+      and (line.start_ppm - 420.0).abs() < 0.3
+      and (line.flux_doubt < 0.1 or line.chamber_height_cm > 100.0))
   claim if result.has(:faint) { result.size == 1 }
 
   rate = @rate else return [:few]
@@ -171,6 +187,7 @@ fn LineRate.is_faint(self) -> Bool {
     and @flux_error < max_faint_error
     and @scatter_ppm < max_faint_scatter_ppm
     and (@start_ppm - air.outdoor_ppm).abs() < max_faint_offset_ppm
+    and (@flux_doubt < max_faint_doubt or @chamber_height_cm > max_promised_height_cm)
 }
 
 fn Rate.is_only_poor(self) -> Bool { @is_poor() and not @is_leaking() }

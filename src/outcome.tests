@@ -1,7 +1,7 @@
 import ./air { Air, Flux, Leak, Wind }
 import ./caller { demo_state, field, number, send, send_all }
 import ./sampler { Sampler }
-import ./site { Chamber, LidSeconds, TubeMeters }
+import ./site { LidSeconds, TubeMeters }
 import ./state { State }
 
 data Trial {
@@ -360,9 +360,11 @@ const poor_rate = Rate { ..sound_rate, flux_error: 50.0 }
 const flat_line = LineRate {
   flux: 0.0,
   flux_error: 0.0,
+  flux_doubt: 0.0,
   r_squared: 0.0,
   scatter_ppm: 0.2,
   start_ppm: 420.0,
+  chamber_height_cm: 100.0,
 }
 
 test "a line is faint just inside each of its limits, and poor past it" {
@@ -375,6 +377,7 @@ test "a line is faint just inside each of its limits, and poor past it" {
       LineRate { ..flat_line, start_ppm: 420.0 + sign * 0.299 },
       LineRate { ..flat_line, start_ppm: 420.0 + sign * 0.301 },
     ),
+    (LineRate { ..flat_line, flux_doubt: 0.099 }, LineRate { ..flat_line, flux_doubt: 0.1 }),
     (flat_line, LineRate { ..flat_line, flux: F64.nan() }),
   )
   expect flags_of(poor_rate, inside) == [:faint]
@@ -388,12 +391,47 @@ test "only a rate that would be poor alone can be faint" {
 }
 
 test "a line's flux and its error are converted alike" {
-  found = Line { start: 421.0, slope: 3.0, slope_error: 0.25, scatter: 0.125, r_squared: 0.75 }
-  expect to_line_rate(found, 0.5) == LineRate {
-    flux: 6.0,
+  field_site = site.demo()
+  chamber = Chamber { name: "a", tube_m: 2, volume_ml: 5_000, area_cm2: 100 }
+  unit = field_site.rise_per_flux(chamber)
+  found = Line {
+    start: 421.0,
+    slope: 4.0 * unit,
+    slope_error: 0.5 * unit,
+    scatter: 0.125,
+    r_squared: 0.75,
+  }
+
+  points = [Point { seconds: 20.0, ppm: 430.0 }, Point { seconds: 100.0, ppm: 425.0 }]
+  expect to_line_rate(found, points, field_site, chamber) == LineRate {
+    flux: 4.0,
     flux_error: 0.5,
+    flux_doubt: found.slope_doubt(points, 0.0003) / unit,
     r_squared: 0.75,
     scatter_ppm: 0.125,
     start_ppm: 421.0,
+    chamber_height_cm: 50.0,
   }
+}
+
+// Makes an hour's closure in a tight chamber, of which the analyzer sees only the two ends.
+fn result_from_ends(flux: F64, volume_ml: site.Milliliters) -> Text {
+  chambers = [Chamber { name: "a", tube_m: 2, volume_ml, area_cm2: 100, lid_limit_s: 3_600 }]
+  var state = State(Site { chambers }, has_manual_clock: true)
+  send_all(edit state, ["PLOT a FLUX {flux}", "LID a CLOSE", "ADVANCE 30", "PUMP OFF"])
+  send_all(edit state, ["ADVANCE 3530", "PUMP ON", "ADVANCE 100"])
+  send(edit state, "RESULT 1")
+}
+
+// A line joins the two ends neatly, but the soil has taken back two fifths of the rise.
+test "a line that the soil's own loss takes over 0.1 off is poor, and a smaller one is faint" {
+  sign = each(1.0, -1.0)
+  expect field(result_from_ends(sign * 0.5, volume_ml: 10_000), "flags") == "poor"
+  result = result_from_ends(sign * 0.24, volume_ml: 10_000)
+  expect field(result, "flags") == "faint" and number(result, "flux").is_near(sign * 0.24, 0.1)
+}
+
+test "in a chamber over a meter tall, such a line is faint" {
+  result = result_from_ends(0.5, volume_ml: 10_001)
+  expect field(result, "flags") == "faint" and number(result, "flux").is_near(0.305, 0.01)
 }

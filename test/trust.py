@@ -21,15 +21,23 @@ def spread(rng, low, high):
     return math.exp(rng.uniform(math.log(low), math.log(high)))
 
 
-def random_chamber(rng, name):
+def random_chamber(rng, name, common_height):
     area = int(spread(rng, 20, 10_000))
-    height = rng.choice([5, spread(rng, 5, 100)])
+    height = rng.choice([common_height, spread(rng, 5, 100)])
     return {
         "name": name,
         "tube_m": int(spread(rng, 1, 201)),
         "area_cm2": area,
         "volume_ml": int(area * height),
         "lid_limit_s": 3600,
+    }
+
+
+def random_site(rng, common_height):
+    return {
+        "chambers": [random_chamber(rng, name, common_height) for name in ("plot", "other")],
+        "temperature_c": rng.uniform(-50, 60),
+        "pressure_kpa": rng.uniform(50, 110),
     }
 
 
@@ -79,11 +87,16 @@ def leak_changes(rng, seconds):
             f"PLOT plot LEAK {rng.choice([0, rng.uniform(0, 12), spread(rng, 1, 1000)])}"]
 
 
-def measure(caller, rng, prelude, viewing):
-    """Makes one closure, and returns the true flux and the result's line."""
+def any_plot(rng):
     flux = round(spread(rng, 0.02, 100) * rng.choice([1, 1, -1]), 3)
     leak = rng.choice([0, 0, rng.uniform(0, 12), spread(rng, 1, 1000)])
     wind = rng.choice([0, 0, spread(rng, 0.1, 100)])
+    return flux, leak, wind
+
+
+def measure(caller, rng, prelude, viewing, plot=any_plot):
+    """Makes one closure, and returns the true flux and the result's line."""
+    flux, leak, wind = plot(rng)
     seconds = int(spread(rng, 32, 3600))
 
     caller.ask_all(prelude(rng, flux))
@@ -101,12 +114,7 @@ def sweep(viewings, least_trusted=1 / 5):
     made, trusted, misses = collections.Counter(), collections.Counter(), []
     for seed in range(SITES):
         rng = random.Random(seed)
-        site = {
-            "chambers": [random_chamber(rng, "plot"), random_chamber(rng, "other")],
-            "temperature_c": rng.uniform(-50, 60),
-            "pressure_kpa": rng.uniform(50, 110),
-        }
-        with serve(site, speed=0):
+        with serve(random_site(rng, common_height=5), speed=0):
             caller = Caller()
             for _ in range(CLOSURES_PER_SITE):
                 prelude = rng.choice([cleared_line, hot_neighbor, earlier_closure])
@@ -134,10 +142,11 @@ def check(misses, off_by, allowed=0):
     assert len(wrong) <= allowed, f"{len(wrong)} of {len(misses)} were off:\n" + "\n".join(wrong[:10])
 
 
-check(sweep([seen_whole, seen_late, seen_with_gap]), off_by=0.1)
-check(sweep([seen_in_turns]), off_by=0.1)
+if __name__ == "__main__":
+    check(sweep([seen_whole, seen_late, seen_with_gap]), off_by=0.1)
+    check(sweep([seen_in_turns]), off_by=0.1)
 
-# A change to the plot can be too faint for the readings to show (see NOTES.md).
-changed = sweep([leak_changes], least_trusted=1 / 10)
-check(changed, off_by=0.1, allowed=len(changed) // 100)
-check(changed, off_by=0.25)
+    # A change to the plot can be too faint for the readings to show (see NOTES.md).
+    changed = sweep([leak_changes], least_trusted=1 / 10)
+    check(changed, off_by=0.1, allowed=len(changed) // 100)
+    check(changed, off_by=0.25)
