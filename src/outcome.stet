@@ -176,6 +176,21 @@ pub fn Outcome.flags(self) -> List<Flag> {
   flags
 }
 
+// The flux that may count toward a total.
+pub fn Outcome.usable_flux(self) -> F64? {
+  claim (result is none) == (@flags().has(:poor) or @flags().has(:few))
+  claim if result is some(flux) {
+    if @flags().has(:faint) {
+      @line is some(line) and identical(flux, line.flux)
+    } else {
+      @rate is some(rate) and identical(flux, rate.flux)
+    }
+  }
+
+  rate = try @rate
+  if rate.is_poor() { @faint_rate()?.flux } else { rate.flux }
+}
+
 // The line, if it takes the curve's place.
 pub fn Outcome.faint_rate(self) -> LineRate? {
   line = try @line
