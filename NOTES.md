@@ -45,6 +45,8 @@ is a rare miss from noise.
 - Canceling a round opens the lid that it had shut, and that closure still gets a result.
 - Up to 100 rounds may be scheduled, with `IN` and `EVERY` of up to 366 days.
 - The latest 100,000 results are kept, and the samples of the latest 500.
+- `TOTAL` with a FROM in the future and no TO is `bad`, as is a time of 2^63 or more. Its options are
+  checked first, and then its names. A mean or carbon that rounds to zero has no minus sign.
 - A site's chamber has to be at least 5 cm tall, holding 0.1 to 1,000 L over 10 to 10,000 cm². The
   weather may be from -50 to 60 °C, and from 50 to 110 kPa.
 - A line has at most 4,096 bytes, and a caller that's silent for two hours is disconnected.

@@ -53,6 +53,7 @@ one, also closes the connection. Times are in the instrument's seconds, from its
 | `RESULT id` | Shows a closure's result, or `pending` |
 | `RESULTS [after]` | Lists up to 100 closures, in order of id |
 | `SAMPLES id` | Lists the time and ppm of each reading that entered a closure's fit |
+| `TOTAL names [FROM t] [TO t] [GAP s]` | Lists the carbon that each plot in `a,b,c`, or `*` for all, gave off |
 | `PLOT name` | Shows the truth about a plot, which the fit never sees |
 | `PLOT name FLUX x` | Sets what its soil gives off, from -100 to 100 µmol/m²/s |
 | `PLOT name LEAK x` | Sets how much of its air leaks while it's shut, from 0 to 1000% a minute |
@@ -103,6 +104,25 @@ instead if all of these hold:
 
 Its result shows the line's flux, error and r2, with `loss=-`. **Such readings can't show a leak, so a
 leaking chamber's faint rate may be far too small.**
+
+## Totals
+`TOTAL` gives a line for each plot, in the order named. Its options may come in any order, and are 0,
+now and 21600 by default. TO may be in the future, but not before FROM, and GAP is from 1 second to
+366 days. It changes nothing, and works during a round.
+
+    p1 used=2 skipped=1 covered=7200 mean=3.993000 carbon=0.345311
+
+A rate is usable if it has no flag, only `leak`, or `faint`. It stands, unrounded, at the time when
+its lid shut. The flux runs in a straight line between a plot's successive usable rates, if they're at
+most GAP seconds apart. Longer gaps aren't covered, nor is time before the first rate or after the
+last. FROM and TO cut those lines, so a rate outside the window can contribute.
+
+| Field | Meaning |
+|-|-|
+| `used`, `skipped` | The plot's usable and other results that shut at or after FROM and before TO. Pending closures play no part |
+| `covered` | The window's covered seconds |
+| `mean` | The flux averaged over them, or `-` if there are none |
+| `carbon` | Their total in grams per m², at 12.011 g/mol, or `-`. It's negative for uptake |
 
 ## Your own site
 There are eight built-in chambers, p1 to p8. `--site FILE` replaces them with up to 64:

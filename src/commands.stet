@@ -2,7 +2,6 @@
 // request is rejected.
 import ./protocol { Command }
 import ./rejection { Rejection }
-import ./site { ChamberIndex, Site }
 import ./state { State }
 
 // Returns the reply.
@@ -23,7 +22,7 @@ pub fn run(edit state: State, command: Command) -> Text {
     :set_leak(name, leak) => state.set_leak(state.site.find(name), leak)
     :set_wind(name, wind) => state.set_wind(state.site.find(name), wind)
     :schedule(names, seconds, timing) => {
-      chambers = find_chambers(state.site, names)
+      chambers = state.site.find_all(names)
       return "OK {state.scheduler.add(state.site, state.sampler.now, chambers, seconds, timing)}"
     }
     :cancel(id) => state.cancel_round(id)
@@ -47,10 +46,4 @@ fn would_disturb_round(state: State, command: Command) -> Bool {
     :open_lid(_) | :set_flux(_, _) | :set_leak(_, _) | :set_wind(_, _) => false
     :schedule(_, _, _) | :cancel(_) | :advance(_) => false
   }
-}
-
-// `names` has commas between them, or is * for the whole site.
-fn find_chambers(site: Site, names: Str) -> List<ChamberIndex> {
-  if names == "*" { return List.filled_by(site.chambers.size, index => index) }
-  names.split(',').map(name => site.find(name))
 }

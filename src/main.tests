@@ -43,6 +43,7 @@ test "the session in README.md gives the replies that it shows" {
 test "a line that isn't a command closes the connection, and bad arguments don't" {
   with_server(() => {
     expect send("a", "CHAMBERS please") == "ERR args those aren't that command's arguments"
+    expect send("a", "TOTAL").starts_with("ERR args ")
     reply = write_bytes("a", "HELLO\nCHAMBERS\n", 1s)
     expect reply.bytes() == "ERR unknown there's no such command\n"
     expect reply.is_closed()
@@ -151,6 +152,18 @@ test "rounds that several callers schedule at once all run, with nobody connecte
     lines = send("reader", "RESULTS").lines()[1..]
     expect lines.map(line => line.words().list()[1]).sorted() == ["p1", "p5", "p8"]
     expect lines.all(line => field(line, "flags") == "-")
+  })
+}
+
+test "a total that's asked for as another caller advances time is from before or after it" {
+  with_server(() => {
+    expect send("a", "ROUND p1 120 IN 100 EVERY 3600\nADVANCE 3750") == "OK 1\nOK 3750"
+    before = send("a", "TOTAL p1")
+    requests = ["TOTAL p1", "ADVANCE 7200", "TOTAL p1 FROM 0"]
+    replies = simulate(only: [], () => tasks.map(requests, line => send(line, line)))
+    after = send("a", "TOTAL p1")
+    expect field(before, "used") == "1" and field(after, "used") == "3"
+    for at in [0, 2] { expect replies[at] == before or replies[at] == after }
   })
 }
 

@@ -4,8 +4,17 @@ import ./rejection { Rejection }
 import ./rounds { RoundId, Times, Timing, Wait }
 import ./sampler { ClosureId }
 import ./site { LidSeconds }
+import ./total { Gap, Time }
+
+const default_max_gap = 21_600
 
 pub type AdvanceSeconds = Int where 1 <= it <= 86_400
+
+pub data TotalOptions {
+  from: Time,
+  to: Time?,  // With none, it's the time when the query runs.
+  max_gap: Gap,
+}
 
 pub type Request = query(Query) | command(Command)
 
@@ -17,6 +26,7 @@ pub type Query =
   | results(after: ClosureId)
   | samples(ClosureId)
   | rounds
+  | total(chambers: Text, options: TotalOptions)
 
 pub type Command =
   | open_valve(chamber: Text)
@@ -56,6 +66,7 @@ pub fn parse(line: [u8]) -> Request {
     ["RESULTS"] => :query(:results(0))
     ["RESULTS", after] => :query(:results(parse_whole(after)))
     ["SAMPLES", id] => :query(:samples(parse_whole(id)))
+    ["TOTAL", chambers, ..] => :query(:total(chambers, parse_total_options(words[2..])))
     ["ROUND", chambers, seconds, ..] =>
       :command(:schedule(chambers, parse_lid_seconds(seconds), parse_timing(words[3..])))
     ["ROUNDS"] => :query(:rounds)
@@ -68,7 +79,7 @@ pub fn parse(line: [u8]) -> Request {
 
 fn is_command(word: Str) -> Bool {
   word is "CHAMBERS" | "STATUS" | "VALVE" | "PUMP" | "LID" | "PLOT" | "ROUND" | "ROUNDS" | "CANCEL"
-    | "RESULT" | "RESULTS" | "SAMPLES" | "ADVANCE"
+    | "RESULT" | "RESULTS" | "SAMPLES" | "TOTAL" | "ADVANCE"
 }
 
 // Reads IN, EVERY and TIMES, each at most once and in any order.
@@ -85,6 +96,21 @@ fn parse_timing(words: [Str]) -> Timing {
 
   if period is none and times is none { times = 1 }
   Timing { first_in: first_in else 0, period: period else 0, times }
+}
+
+// Reads FROM, TO and GAP, each at most once and in any order.
+fn parse_total_options(words: [Str]) -> TotalOptions {
+  var from: Time? = none, to: Time? = none, max_gap: Gap? = none
+  for pair in words.chunks(2) {
+    match pair {
+      ["FROM", time] if from is none => from = parse_whole(time)
+      ["TO", time] if to is none => to = parse_whole(time)
+      ["GAP", seconds] if max_gap is none => max_gap = in_range(Gap.of(parse_whole(seconds)))
+      else => fail Rejection.args
+    }
+  }
+
+  TotalOptions { from: from else 0, to, max_gap: max_gap else default_max_gap }
 }
 
 fn parse_whole(word: Str) -> Int { word.parse_digits(10) else fail Rejection.bad }

@@ -1,11 +1,12 @@
 // The requests that only read.
 import ./air { Plot }
 import ./outcome { Outcome }
-import ./protocol { Query }
+import ./protocol { Query, TotalOptions }
 import ./rejection { Rejection }
 import ./rounds { Round }
 import ./sampler { ClosureId, Station }
 import ./state { closure_is_accounted_for, State }
+import ./total { Total, Window }
 
 const results_per_page = 100
 
@@ -20,6 +21,7 @@ pub fn run(state: State, query: Query) -> Text {
     :results(after) => listing(page_of_results(state, after))
     :samples(id) => listing(sample_lines(state, id))
     :rounds => listing(state.scheduler.rounds.map(round => describe_round(state, round)))
+    :total(names, options) => listing(total_lines(state, names, options))
   }
 }
 
@@ -115,6 +117,24 @@ fn sample_lines(state: State, id: ClosureId) -> List<Text> {
 fn why_not_logged(state: State, id: ClosureId) -> Rejection {
   if not (1 <= id <= state.sampler.closure_count) { return :missing }
   if state.sampler.station_working_on(id) is none { :forgotten } else { :pending }
+}
+
+fn total_lines(state: State, names: Str, options: TotalOptions) -> List<Text> {
+  to = options.to else state.sampler.now
+  if options.from > to { fail Rejection.bad }
+  chambers = state.site.find_all(names)
+  totals = total.add_up(state, Window { from: options.from, to, max_gap: options.max_gap })
+  chambers.map(index => "{state.site.chambers[index].name} {describe_total(totals[index])}")
+}
+
+fn describe_total(sum: Total) -> Text {
+  "used={sum.used} skipped={sum.skipped} covered={sum.covered} "
+    + "mean={format_amount(sum.mean_flux())} carbon={format_amount(sum.carbon())}"
+}
+
+// Rounding first keeps a tiny uptake from showing as -0.000000.
+fn format_amount(amount: F64?) -> Text {
+  if amount is some(value) { value.round_to(6).to_fixed(6) } else { "-" }
 }
 
 fn describe_round(state: State, round: Round) -> Text {

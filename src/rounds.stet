@@ -57,7 +57,6 @@ pub fn Scheduler.add(
     every index in chambers { seconds <= site.chambers[index].lid_limit_s }
   }
 
-  if Set.of(chambers).size < chambers.size { fail Rejection.twice }
   if chambers.any(index => seconds > site.chambers[index].lid_limit_s) { fail Rejection.limit }
   if @rounds.size >= max_rounds { fail Rejection.full }
   @round_count += 1

@@ -63,6 +63,14 @@ pub fn Site.find(self, name: Str) -> ChamberIndex {
   @chambers.find_where(chamber => chamber.name == name) else fail Rejection.chamber
 }
 
+// `names` has commas between them, or is * for the whole site.
+pub fn Site.find_all(self, names: Str) -> List<ChamberIndex> {
+  if names == "*" { return List.filled_by(@chambers.size, index => index) }
+  found = names.split(',').map(name => @find(name))
+  if Set.of(found).size < found.size { fail Rejection.twice }
+  found
+}
+
 // Eight plots along a transect.
 pub fn demo() -> Site {
   Site {

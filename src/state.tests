@@ -126,7 +126,8 @@ type Word = Int where 0 <= it < vocabulary.size
 const vocabulary: List<Text> = [
   "STATUS", "CHAMBERS", "VALVE", "PUMP", "LID", "PLOT", "ROUND", "ROUNDS", "CANCEL", "RESULT",
   "RESULTS", "SAMPLES", "ADVANCE", "OPEN", "CLOSE", "ON", "OFF", "FLUX", "LEAK", "WIND", "IN",
-  "EVERY", "TIMES", "p1", "*", "0", "1", "-1", "nan", "9223372036854775807", "9223372036854775808",
+  "EVERY", "TIMES", "TOTAL", "FROM", "TO", "GAP", "p1", "*", "0", "1", "-1", "nan",
+  "9223372036854775807", "9223372036854775808",
 ]
 
 test "any line gets a reply" (words: List<Word>, bytes: List<u8>) {

@@ -1,6 +1,7 @@
 // Adds up a plot's carbon over a window of time. Its flux runs in a straight line from each usable
 // rate to the next.
 import ./outcome { Outcome }
+import ./state { State }
 
 const carbon_grams_per_mole = 12.011
 
@@ -19,6 +20,19 @@ pub type Total {
   pub readonly covered: Int = 0,  // In seconds.
   micromoles: F64 = 0.0,          // Per m².
   latest: TimedFlux? = none,
+}
+
+// Returns a total for each of the site's chambers, from one pass through the logbook.
+pub fn add_up(state: State, window: Window) -> List<Total> {
+  newest = state.sampler.closure_count
+  oldest = state.logbook.oldest_kept(newest)
+  var totals = List.filled(state.site.chambers.size, Total {})
+  for id in oldest..newest + 1 {
+    outcome = state.logbook.outcome(id) else continue  // It's pending.
+    totals[outcome.chamber] = totals[outcome.chamber].plus(outcome, window)
+  }
+
+  totals
 }
 
 pub fn Total.mean_flux(self) -> F64? {

@@ -1,3 +1,4 @@
+import ./caller { demo_state, field, number, send, send_all }
 import ./outcome { LineRate, Rate }
 
 table Kind      | is_usable: Bool {
@@ -90,4 +91,121 @@ test "a total agrees with one that's added up a second at a time" (
   }
 
   expect_model(total, timed, window)
+}
+
+const nothing = "covered=0 mean=- carbon=-"
+
+fn expect_total(reply: Str, start: Str, carbon: F64, mean: F64? = none) {
+  expect reply.starts_with("{start} mean=")
+  expect number(reply, "carbon").is_near(carbon, 0.001)
+  if mean is some(flux) { expect number(reply, "mean").is_near(flux, 0.001) }
+  for key in ["mean", "carbon"] { expect field(reply, key).cut('.').1?.size == 6 }
+}
+
+test "a poor result is skipped" {
+  var state = demo_state()
+  send_all(edit state, ["PLOT p1 LEAK 1000", "PLOT p2 FLUX 0.1", "PLOT p2 WIND 5"])
+  send_all(edit state, ["PLOT p3 FLUX 0.1", "ROUND p1,p2 120", "ROUND p3 40", "ADVANCE 900"])
+  expect send(edit state, "TOTAL p1") == "OK 1\np1 used=0 skipped=1 {nothing}"
+}
+
+test "a day's totals include faint plots, and come in the order named" {
+  var state = demo_state()
+  send_all(edit state, ["PLOT p1 FLUX 0", "PLOT p2 FLUX 0.3", "PLOT p3 FLUX -0.2"])
+  send_all(edit state, ["ROUND p1,p2,p3,p4 120 EVERY 1800", "ADVANCE 86400"])
+  lines = send(edit state, "TOTAL p4,p3,p1,p5").lines()
+  expect lines[0] == "OK 4"
+  expect_total(lines[1], "p4 used=48 skipped=0 covered=84600", carbon: 3.557)
+  expect_total(lines[2], "p3 used=48 skipped=0 covered=84600", carbon: -0.199)
+  expect_total(lines[3], "p1 used=48 skipped=0 covered=84600", carbon: -0.0005)
+  expect lines[4] == "p5 used=0 skipped=0 {nothing}"
+}
+
+// The rates of p1 are 1.970 at 100, a poor one at 3700, and 6.016 at 7300.
+fn state_with_gusty_hour() -> State {
+  var state = demo_state()
+  send_all(edit state, ["ROUND p1 120 IN 100 EVERY 3600", "ADVANCE 3600", "PLOT p1 WIND 50"])
+  send_all(edit state, ["ADVANCE 3600", "PLOT p1 WIND 0", "PLOT p1 FLUX 6", "ADVANCE 3600"])
+  state
+}
+
+test "rates are joined across a poor one, if they're at most GAP apart" {
+  var state = state_with_gusty_hour()
+  whole = send(edit state, "TOTAL p1")
+  expect_total(whole, "OK 1\np1 used=2 skipped=1 covered=7200", carbon: 0.3453, mean: 3.993)
+  expect send(edit state, "TOTAL p1 GAP 7200") == whole
+  expect send(edit state, "TOTAL p1 GAP 31622400 TO {Int.max_value()} FROM 0") == whole
+  expect send(edit state, "TOTAL p1 GAP 7199") == "OK 1\np1 used=2 skipped=1 {nothing}"
+}
+
+test "FROM and TO cut the line between two rates" {
+  var state = state_with_gusty_hour()
+  first = send(edit state, "TOTAL p1 TO 3700")
+  expect_total(first, "OK 1\np1 used=1 skipped=0 covered=3600", carbon: 0.1289)
+  second = send(edit state, "TOTAL p1 FROM 3700")
+  expect_total(second, "OK 1\np1 used=1 skipped=1 covered=3600", carbon: 0.2164)
+  middle = send(edit state, "TOTAL p1 TO 2800 FROM 1000")
+  expect_total(middle, "OK 1\np1 used=0 skipped=0 covered=1800", carbon: 0.0645, mean: 2.9815)
+}
+
+test "wherever a window is split, its parts add up" {
+  state = state_with_gusty_hour()
+  window = Window { from: 0, to: 7_400, max_gap: 7_200 }
+  whole = add_up(state, window)[0]
+  for split in window.from..=window.to {
+    first = add_up(state, Window { ..window, to: split })[0]
+    second = add_up(state, Window { ..window, from: split })[0]
+    expect first.covered + second.covered == whole.covered
+    expect (first.micromoles + second.micromoles).is_near(whole.micromoles, 1e-9)
+  }
+}
+
+test "a pending closure plays no part, and a leak's rate is used" {
+  var state = demo_state()
+  send_all(edit state, ["ROUND p2 120 IN 100 EVERY 3600", "PLOT p2 LEAK 40", "ADVANCE 3750"])
+  expect send(edit state, "RESULT 2") == "OK 2 p2 pending"
+  expect send(edit state, "TOTAL p2") == "OK 1\np2 used=1 skipped=0 {nothing}"
+  send_all(edit state, ["ADVANCE 250"])
+  expect send(edit state, "RESULTS").count("flags=leak") == 2
+  reply = send(edit state, "TOTAL p2")
+  expect_total(reply, "OK 1\np2 used=2 skipped=0 covered=3570", carbon: 0.1092, mean: 2.547)
+}
+
+test "closures by hand count too, and GAP is six hours unless it's given" {
+  var state = demo_state()
+  for pause in [21_600, 21_601, 200] {
+    send_all(edit state, ["LID p1 CLOSE 120", "ADVANCE {pause}"])
+  }
+
+  expect send(edit state, "TOTAL p1").starts_with("OK 1\np1 used=3 skipped=0 covered=21600 ")
+}
+
+test "a total with wrong names or options is refused" {
+  var state = demo_state()
+  (request, reason) = each(
+    ("TOTAL p9", "chamber"),
+    ("TOTAL p1,", "chamber"),
+    ("TOTAL p1,p1", "twice"),
+    ("TOTAL", "args"),
+    ("TOTAL p1 FROM", "args"),
+    ("TOTAL p1 EVERY 5", "args"),
+    ("TOTAL p1 GAP 5 GAP 5", "args"),
+    ("TOTAL p1 FROM 0 FROM 0", "args"),
+    ("TOTAL p1 TO 5 TO 5", "args"),
+    ("TOTAL p1 GAP 0", "bad"),
+    ("TOTAL p1 GAP 31622401", "bad"),
+    ("TOTAL p1 FROM -1", "bad"),
+    ("TOTAL p1 TO 1.5", "bad"),
+    ("TOTAL p1 TO 9223372036854775808", "bad"),
+    ("TOTAL p1 FROM 10 TO 9", "bad"),
+    ("TOTAL p1 FROM 1", "bad"),
+  )
+  expect send(edit state, request) == "ERR {reason}"
+}
+
+test "an empty window covers nothing" {
+  var state = demo_state()
+  time = each(10, Int.max_value())
+  lines = List.filled_by(8, at => "\np{at + 1} used=0 skipped=0 {nothing}")
+  expect send(edit state, "TOTAL * FROM {time} TO {time}") == "OK 8{lines.join("")}"
 }
