@@ -124,6 +124,9 @@ last. FROM and TO cut those lines, so a rate outside the window can contribute.
 | `mean` | The flux averaged over them, or `-` if there are none |
 | `carbon` | Their total in grams per m², at 12.011 g/mol, or `-`. It's negative for uptake |
 
+Once `RESULTS` no longer starts at 1, a total is refused with `forgotten` unless FROM is at least GAP
+after the shutting of the first closure that it lists.
+
 ## Your own site
 There are eight built-in chambers, p1 to p8. `--site FILE` replaces them with up to 64:
 

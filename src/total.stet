@@ -1,6 +1,8 @@
 // Adds up a plot's carbon over a window of time. Its flux runs in a straight line from each usable
 // rate to the next.
 import ./outcome { Outcome }
+import ./rejection { Rejection }
+import ./sampler { ClosureId }
 import ./state { State }
 
 const carbon_grams_per_mole = 12.011
@@ -26,6 +28,13 @@ pub type Total {
 pub fn add_up(state: State, window: Window) -> List<Total> {
   newest = state.sampler.closure_count
   oldest = state.logbook.oldest_kept(newest)
+
+  // A forgotten rate is no later than the oldest that's kept, so its line ends within a gap of
+  // that.
+  if oldest > 1 and window.from - window.max_gap < shut_time(state, oldest) {
+    fail Rejection.forgotten
+  }
+
   var totals = List.filled(state.site.chambers.size, Total {})
   for id in oldest..newest + 1 {
     outcome = state.logbook.outcome(id) else continue  // It's pending.
@@ -33,6 +42,11 @@ pub fn add_up(state: State, window: Window) -> List<Total> {
   }
 
   totals
+}
+
+fn shut_time(state: State, id: ClosureId) -> Int {
+  if state.sampler.station_working_on(id)?.closure is some(closure) { return closure.shut_at }
+  state.logbook.outcome(id)?.shut_at else panic("a closure that's kept is pending or has a result")
 }
 
 pub fn Total.mean_flux(self) -> F64? {

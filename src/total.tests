@@ -1,5 +1,7 @@
 import ./caller { demo_state, field, number, send, send_all }
+import ./logbook { Capacity }
 import ./outcome { LineRate, Rate }
+import ./site
 
 table Kind      | is_usable: Bool {
   sound         | true
@@ -208,4 +210,51 @@ test "an empty window covers nothing" {
   time = each(10, Int.max_value())
   lines = List.filled_by(8, at => "\np{at + 1} used=0 skipped=0 {nothing}")
   expect send(edit state, "TOTAL * FROM {time} TO {time}") == "OK 8{lines.join("")}"
+}
+
+fn state_keeping(outcomes: Int) -> State {
+  State(site.demo(), has_manual_clock: true, capacity: Capacity { outcomes })
+}
+
+test "once a result is forgotten, FROM has to be a GAP after the oldest that's listed" {
+  var state = state_keeping(3)
+  for _ in 0..3 { send_all(edit state, ["LID p1 CLOSE 1", "ADVANCE 1000"]) }
+  expect send(edit state, "TOTAL p1") == "OK 1\np1 used=0 skipped=3 {nothing}"
+
+  send_all(edit state, ["LID p2 CLOSE"])
+  expect send(edit state, "RESULTS").starts_with("OK 3\n2 p1 shut=1000 ")
+  expect send(edit state, "TOTAL {each("p1", "p8")}") == "ERR forgotten"
+  expect send(edit state, "TOTAL p1 GAP 600 FROM 1599") == "ERR forgotten"
+  expect send(edit state, "TOTAL p1 GAP 600 FROM 1600") == "OK 1\np1 used=0 skipped=1 {nothing}"
+  expect send(edit state, "TOTAL p9") == "ERR chamber"
+}
+
+test "the oldest closure that's listed may be pending" {
+  var state = state_keeping(2)
+  send_all(edit state, ["LID p1 CLOSE 1", "ADVANCE 50", "LID p2 CLOSE", "ADVANCE 5"])
+  send_all(edit state, ["LID p1 CLOSE 1", "ADVANCE 50"])
+  expect send(edit state, "RESULTS").starts_with("OK 2\n2 p2 pending")
+  expect send(edit state, "TOTAL p1 GAP 5 FROM 54") == "ERR forgotten"
+  expect send(edit state, "TOTAL p1 GAP 5 FROM 55") == "OK 1\np1 used=0 skipped=1 {nothing}"
+}
+
+type Plot = p1 | p2
+
+test "a total that isn't refused is the same as if nothing had been forgotten" (
+  closures: [(Plot, Bool); 9],
+) {
+  var forgetful = state_keeping(5), complete = demo_state()
+  for (plot, is_short) in closures {
+    shut = "LID {plot.name} CLOSE {if is_short { 1 } else { 150 }}"
+    send_all(edit forgetful, ["VALVE {plot.name} OPEN", shut, "ADVANCE 200"])
+    send_all(edit complete, ["VALVE {plot.name} OPEN", shut, "ADVANCE 200"])
+  }
+
+  for max_gap in [1, 200, 400, 600] {
+    for from in [0, 799 + max_gap, 800 + max_gap, 950 + max_gap] {
+      request = "TOTAL p1,p2 FROM {from} GAP {max_gap}"
+      expected = if from < 800 + max_gap { "ERR forgotten" } else { send(edit complete, request) }
+      expect send(edit forgetful, request) == expected
+    }
+  }
 }

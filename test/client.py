@@ -37,6 +37,13 @@ class Caller:
     def ask(self, request):
         return self.ask_all([request])[0]
 
+    def refusal(self, request):
+        self.file.write(f"{request}\n")
+        self.file.flush()
+        reply = self.file.readline()
+        assert reply.startswith("ERR "), reply
+        return reply.split()[1]
+
     def listing(self, request):
         return [self.file.readline().strip() for _ in range(int(self.ask(request)))]
 

@@ -32,6 +32,28 @@ def full_logbook():
         assert caller.listing("RESULTS")[0].startswith(f"{1600 * 64 - 100_000 + 1} ")
 
 
+def totals_of_full_logbook():
+    """The analyzer sees one chamber at a time, so each has a rate for one closure in 64."""
+    with server(speed=0, tube_m=1):
+        caller = Caller()
+        caller.ask_all([f"PLOT {name} FLUX 50" for name in NAMES])
+        for first in range(0, 100_000, 64):
+            lids = [f"LID {name} CLOSE 60" for name in NAMES[:100_000 - first]]
+            caller.ask_all([f"VALVE {NAMES[first // 64 % 64]} OPEN", *lids, "ADVANCE 90"])
+
+        started = time.monotonic()
+        totals = [fields(line) for line in caller.listing("TOTAL *")]
+        assert time.monotonic() - started < 1
+        assert sum(int(total["used"]) + int(total["skipped"]) for total in totals) == 100_000
+        assert all(abs(float(total["mean"]) - 50) < 0.5 for total in totals), totals
+
+        caller.ask_all(["ROUND * 1 EVERY 0", "ADVANCE 10000"])
+        shut = int(fields(caller.listing("RESULTS")[0])["shut"])
+        assert caller.refusal(f"TOTAL {NAMES[0]}") == "forgotten"
+        assert caller.refusal(f"TOTAL {NAMES[0]} GAP 600 FROM {shut + 599}") == "forgotten"
+        assert len(caller.listing(f"TOTAL {NAMES[0]} GAP 600 FROM {shut + 600}")) == 1
+
+
 def many_callers_at_top_speed():
     with server(speed=3600, tube_m=200):
         callers = [Caller() for _ in range(200)]
@@ -43,7 +65,7 @@ def many_callers_at_top_speed():
                 assert fields(caller.ask("STATUS"))["pump"] == "on"
 
 
-for check in (longest_round, full_logbook, many_callers_at_top_speed):
+for check in (longest_round, full_logbook, totals_of_full_logbook, many_callers_at_top_speed):
     started = time.monotonic()
     check()
     print(f"{check.__name__}: {time.monotonic() - started:.1f} s")
