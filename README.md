@@ -2,7 +2,8 @@
 
 A TCP server that plays a set of soil chambers, joined by long tubes to one CO2 analyzer. Callers
 schedule rounds, move lids and switch valves. The server carries the air down each tube, with delay
-and mixing, fits the rise under each shut lid, and gives a rate, flagging leaks and poor fits.
+and mixing, fits the rise under each shut lid, and gives a rate, flagging leaks and poor fits. It
+adds those rates up into each plot's carbon.
 
     stet build
     tmp/main --listen 127.0.0.1:7700 --speed 0
@@ -156,7 +157,11 @@ These hold for any sequence of commands and rounds.
   exactly one result. Looking it up finds it, until a whole logbook of later closures have begun.
   The words of the reply, and that a logbook holds 100,000, are only tested.
 - A result has a rate just when it has 10 samples or more, and its flags follow from its numbers by
-  the limits above. That those numbers are right is only tested.
+  the limits above. Every closure that would be `poor` alone gets a line, through the same samples.
+  That the numbers of the curve and the line are right is only tested.
+- A plot's carbon and covered seconds come from its own usable rates alone, and never from a `poor`,
+  `few` or pending closure. Splitting a window at any second gives two whose covered seconds sum to
+  the whole's. That their carbon does too, and the words of the reply, are only tested.
 
 The proofs say nothing of a second that ends in a panic. That none does, as when a round works a lid
 or a closure is fitted, is only tested.
@@ -167,10 +172,16 @@ or a closure is fitted, is only tested.
 - A rate with no flag, or only `leak`, is within 10% of the soil's true flux, over thousands of random
   closures. They vary the chambers, weather, fluxes, leaks, gusts and times, what came before, and
   how much of the closure the analyzer missed. The readings are noisy, so this is very likely and not
-  certain. It doesn't always hold if a plot's flux or leak changes while its lid is shut (see
-  NOTES.md).
+  certain. It doesn't always hold if a plot's flux or leak changes while its lid is shut: about
+  1 rate in 100 is then further off if it's the leak, and 1 in 250 if it's the flux.
+- A faint rate from a steady plot, in a tight chamber up to a meter tall, is within 0.1 of the true
+  flux, over random closures of the same kinds. That too is very likely and not certain.
+- A total agrees with one that's added up a second at a time. If results have been forgotten, it's
+  either refused or the same as if they hadn't been.
+- `TOTAL *` takes under a second on 64 chambers and 100,000 results.
 - The air's physics, the fit and its errors, the scheduling of rounds and the protocol.
 
 `stet prove` checks the proofs, and `stet test --scripts` runs the tests. For a longer search for a
 wrong rate, run test/trust.py with `PROGRAM` set to the built server, a free `PORT` and `SITES=1000`.
 Expect it to find some: noise takes about one steady rate in 50,000 just past 10%.
+test/faint.py searches the faint rates in the same way.

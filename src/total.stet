@@ -26,6 +26,16 @@ pub type Total {
 
 // Returns a total for each of the site's chambers, from one pass through the logbook.
 pub fn add_up(state: State, window: Window) -> List<Total> {
+  // A poor, few or pending closure, or another plot's, never adds to a plot's carbon.
+  spec end = state.sampler.closure_count + 1
+  claim if succeeds {
+    result.size == state.site.chambers.size and every chamber, total in result {
+      has_same_carbon(total, of_own_rates(state, chamber, window, end))
+    }
+  }
+
+  claim if state.sampler.closure_count <= state.logbook.capacity.outcomes { succeeds }
+
   newest = state.sampler.closure_count
   oldest = state.logbook.oldest_kept(newest)
 
@@ -37,6 +47,11 @@ pub fn add_up(state: State, window: Window) -> List<Total> {
 
   var totals = List.filled(state.site.chambers.size, Total {})
   for id in oldest..newest + 1 {
+    invariant totals.size == state.site.chambers.size
+    invariant every chamber, total in totals {
+      has_same_carbon(total, of_own_rates(state, chamber, window, id))
+    }
+
     outcome = state.logbook.outcome(id) else continue  // It's pending.
     totals[outcome.chamber] = totals[outcome.chamber].plus(outcome, window)
   }
@@ -78,7 +93,65 @@ fn Total.plus(self, outcome: Outcome, window: Window) -> Total {
 
 // A straight line's mean from `start` to `end` is its height midway.
 fn area_under(previous: TimedFlux, next: TimedFlux, start: Int, end: Int) -> F64 {
-  seconds = F64(end - start)
-  share = (F64(start - previous.at) + seconds / 2.0) / F64(next.at - previous.at)
+  seconds = F64(end) - F64(start)
+  share = (F64(start) - F64(previous.at) + seconds / 2.0) / (F64(next.at) - F64(previous.at))
   (previous.flux + (next.flux - previous.flux) * share) * seconds
+}
+
+pub spec data Sum { covered: Int = 0, micromoles: F64 = 0.0, latest: TimedFlux? = none }
+
+// The sum of this plot's results that are kept, come before the id `end`, and aren't poor or few.
+pub spec fn of_own_rates(state: State, chamber: Int, window: Window, end: Int) -> Sum {
+  decreases end
+
+  id = end - 1
+  if id < state.logbook.oldest_kept(state.sampler.closure_count) { return Sum {} }
+  before = of_own_rates(state, chamber, window, id)
+  if id > state.sampler.closure_count { return before }
+  outcome = state.logbook.outcome(id) else return before
+  if outcome.chamber != chamber { return before }
+  flux = outcome.usable_flux() else return before
+  joined(before, TimedFlux { at: outcome.shut_at, flux }, window)
+}
+
+spec fn joined(before: Sum, next: TimedFlux, window: Window) -> Sum {
+  previous = before.latest else return Sum { ..before, latest: next }
+  (start, end) = (max(previous.at, window.from), min(next.at, window.to))
+  if next.at > previous.at + window.max_gap or end <= start {
+    return Sum { ..before, latest: next }
+  }
+
+  Sum {
+    covered: before.covered + end - start,
+    micromoles: before.micromoles + area_under(previous, next, start, end),
+    latest: next,
+  }
+}
+
+pub spec fn has_same_carbon(total: Total, sum: Sum) -> Bool {
+  total.covered == sum.covered
+    and identical(total.micromoles, sum.micromoles)
+    and identical(total.latest, sum.latest)
+}
+
+// Splitting a window at any second neither loses a covered second nor counts one twice.
+pub proof fn covered_seconds_add_up(
+  state: State,
+  chamber: Int,
+  window: Window,
+  split: Time,
+  end: Int,
+) {
+  require window.from <= split <= window.to
+  decreases end
+
+  spec whole = of_own_rates(state, chamber, window, end)
+  spec first = of_own_rates(state, chamber, Window { ..window, to: split }, end)
+  spec second = of_own_rates(state, chamber, Window { ..window, from: split }, end)
+  claim first.covered + second.covered == whole.covered
+  claim identical(first.latest, whole.latest) and identical(second.latest, whole.latest)
+
+  if end > 1 {
+    covered_seconds_add_up(state, chamber, window, split, end - 1)
+  }
 }
