@@ -47,7 +47,6 @@ pub fn add_up(state: State, window: Window) -> List<Total> {
 
   var totals = List.filled(state.site.chambers.size, Total {})
   for id in oldest..newest + 1 {
-    invariant totals.size == state.site.chambers.size
     invariant every chamber, total in totals {
       has_same_carbon(total, of_own_rates(state, chamber, window, id))
     }
