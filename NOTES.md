@@ -1,13 +1,12 @@
 # Notes
 
 ## Open questions
-- **Is it right that a few closures stay `poor` though they meet the ticket's three tests for
-  `faint`?** Those tests alone break rule 7. Even a tight chamber loses about 2% a minute to the soil,
-  which flattens a long closure's line, and a gap in the readings hides the bend: a true 1.52 came
-  out as a faint 0.97. Rule 7 was kept, so a closure stays `poor` if that loss and three standard
-  errors could take its line 0.1 off. That never touches a closure of up to 300 s that's seen whole.
-  It's not applied to chambers over a meter tall, which rule 7 leaves out. Correcting the line for
-  the soil's loss would save those rates, but they would no longer be the line's own flux.
+- **Is it right that `EXTEND` is refused when it would keep a lid shut past its limit?** The ticket
+  allows 1 to 3600 s, any number of times, and doesn't mention the limit. Taken alone, that breaks
+  rule 4 and SPEC.md. Rule 4 was kept, so such a request gets `ERR limit` and changes nothing, as with
+  `LID name CLOSE`. It isn't cut short to fit, since the caller would get less time than was asked
+  for. A lid that was shut with no time given is already at its limit, so it can't be extended. For
+  longer closures, a site can raise `lid_limit_s`.
 
 ## Rules that must always hold
 1. The analyzer never gets air from two chambers at once, and gets it from exactly one whenever the
@@ -24,6 +23,8 @@
    results never silently change a total.
 9. Totals add up: splitting a window at any second gives two whose covered seconds and carbon sum to
    the whole's, apart from rounding.
+10. Extending never shuts a lid that has opened, and never changes when another shut lid opens.
+11. An extended closure gives the same result as one that was set for that long from the start.
 
 Flags come from readings alone. So a plot that changes under a shut lid is outside rules 6 and 7, as
 is a rare miss from noise.
@@ -32,6 +33,7 @@ is a rare miss from noise.
 - The instrument starts with every lid open, and the pump drawing from the first chamber.
 - Outdoor air has 420 ppm. The plots start with fluxes of 2, 2.5 and so on to 5.5, and then repeat.
 - A lid stays open for 30 s between closures, and until its last closure has its result.
+- `EXTEND` on a lid that isn't shut is `open`, even if its seconds are also over the lid's limit.
 - Several lids may be shut at once. Shutting one by hand doesn't switch the valve to it.
 - Stopping the pump, even for a second, starts the clearing time again.
 - A round that's longer than the limit of any of its lids is refused, as is one that names a chamber

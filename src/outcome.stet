@@ -29,7 +29,7 @@ const max_faint_scatter_ppm = 0.3
 const max_faint_offset_ppm = 0.3
 
 // In a tight chamber up to this tall, a faint rate has to be this close to the true flux. The
-// limits above aren't enough for that (see NOTES.md).
+// limits above aren't enough for that, since the soil's own loss flattens a long closure's line.
 const max_promised_height_cm = 100.0
 const max_faint_doubt = 0.1
 
