@@ -48,6 +48,7 @@ one, also closes the connection. Times are in the instrument's seconds, from its
 | `VALVE name CLOSE` | Closes it. That's refused while the pump draws through it |
 | `PUMP ON`, `PUMP OFF` | Starting is refused while every valve is closed |
 | `LID name CLOSE [seconds]` | Begins a closure and returns its id. The lid opens by itself after that long, or at its limit |
+| `LID name EXTEND seconds` | Puts off a shut lid's opening by that long, and returns the time at which it will now open (see below) |
 | `LID name OPEN` | Opens it now |
 | `ROUND names seconds [IN s] [EVERY s] [TIMES n]` | Schedules a round and returns its id. For each chamber in `a,b,c`, or `*` for all, it switches the valve, clears the line, shuts the lid for that long and drains the tube. `EVERY` without `TIMES` repeats until it's canceled |
 | `ROUNDS`, `CANCEL id` | Lists the unfinished rounds, or drops one |
@@ -60,6 +61,16 @@ one, also closes the connection. Times are in the instrument's seconds, from its
 | `PLOT name LEAK x` | Sets how much of its air leaks while it's shut, from 0 to 1000% a minute |
 | `PLOT name WIND x` | Sets the size of its gusts, from 0 to 100 ppm |
 | `ADVANCE seconds` | At speed 0, plays up to a day |
+
+### Extending a closure
+`EXTEND` takes 1 to 3600 seconds, counted from when the lid was going to open, and may be given more
+than once. The closure keeps its id. Its result, its samples and the airing afterwards are as if it had
+been set for the longer time from the start. It works on a round's lid, and while a round is due. The
+round waits, and its other closures keep their own length.
+
+A lid that isn't shut is refused with `open`, even if its result is still pending. An extension that
+would make the whole closure longer than the lid's limit is refused with `limit`. So a lid that was
+shut with no time given can't be extended.
 
 ## Results
 A reading enters a fit only once its chamber has fed the analyzer, without a break, for its tube's

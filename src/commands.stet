@@ -18,6 +18,8 @@ pub fn run(edit state: State, command: Command) -> Text {
       id = state.shut_lid(index, seconds else state.site.chambers[index].lid_limit_s)
       return "OK {id}"
     }
+    :extend_closure(name, seconds) =>
+      return "OK {state.extend_closure(state.site.find(name), seconds)}"
     :set_flux(name, flux) => state.set_flux(state.site.find(name), flux)
     :set_leak(name, leak) => state.set_leak(state.site.find(name), leak)
     :set_wind(name, wind) => state.set_wind(state.site.find(name), wind)
@@ -43,6 +45,9 @@ fn would_disturb_round(state: State, command: Command) -> Bool {
 
     // A round waits for the closures in progress, so new ones could put it off forever.
     :shut_lid(_, _) => state.scheduler.has_round_due(state.sampler.now)
+
+    // An extension can't, since the lid's limit still ends the closure.
+    :extend_closure(_, _) => false
     :open_lid(_) | :set_flux(_, _) | :set_leak(_, _) | :set_wind(_, _) => false
     :schedule(_, _, _) | :cancel(_) | :advance(_) => false
   }

@@ -50,6 +50,26 @@ test "a line that isn't a command closes the connection, and bad arguments don't
   })
 }
 
+test "an extension that's refused leaves the connection open, and begins no closure" {
+  with_server(() => {
+    for (line, rejection) in [
+      ("LID p1 EXTEND 5", "open"),
+      ("LID p9 EXTEND 5", "chamber"),
+      ("LID p1 EXTEND 0", "bad"),
+      ("LID p1 EXTEND 1.5", "bad"),
+      ("LID p1 EXTEND -5", "bad"),
+      ("LID p1 EXTEND 3601", "bad"),
+      ("LID p9 EXTEND 0", "bad"),
+      ("LID p1 EXTEND", "args"),
+      ("LID p1 EXTEND 5 5", "args"),
+    ] {
+      expect send("a", line).starts_with("ERR {rejection} ")
+    }
+
+    expect send("a", "RESULTS") == "OK 0"
+  })
+}
+
 test "a line that's too long closes the connection" {
   with_server(() => {
     reply = write_bytes("a", "x".repeat(5_000), 1s)

@@ -35,6 +35,7 @@ pub type Command =
   | stop_pump
   | open_lid(chamber: Text)
   | shut_lid(chamber: Text, seconds: LidSeconds?)
+  | extend_closure(chamber: Text, seconds: LidSeconds)
   | set_flux(chamber: Text, flux: Flux)
   | set_leak(chamber: Text, leak: Leak)
   | set_wind(chamber: Text, wind: Wind)
@@ -55,6 +56,8 @@ pub fn parse(line: [u8]) -> Request {
     ["LID", chamber, "OPEN"] => :command(:open_lid(chamber))
     ["LID", chamber, "CLOSE"] => :command(:shut_lid(chamber, none))
     ["LID", chamber, "CLOSE", seconds] => :command(:shut_lid(chamber, parse_lid_seconds(seconds)))
+    ["LID", chamber, "EXTEND", seconds] =>
+      :command(:extend_closure(chamber, parse_lid_seconds(seconds)))
     ["PLOT", chamber] => :query(:plot(chamber))
     ["PLOT", chamber, "FLUX", flux] =>
       :command(:set_flux(chamber, in_range(Flux.of(parse_float(flux)))))

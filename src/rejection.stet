@@ -10,6 +10,7 @@ pub table Rejection | message: Str {
   clock             | "time runs by itself, unless the speed is 0"
   limit             | "that's longer than the lid's limit"
   shut              | "the lid is already shut"
+  open              | "the lid isn't shut"
   airing            | "the chamber is still airing after its last closure"
   missing           | "there's nothing with that id"
   pending           | "that closure isn't complete yet"

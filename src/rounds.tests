@@ -113,6 +113,42 @@ test "a round shuts each lid for just the time that was asked for" {
   expect durations == [F64(seconds), F64(seconds)]
 }
 
+// Each closure's chamber, its lid's times and its count of samples.
+fn closures(edit state: State) -> List<Text> {
+  results(edit state).map(line => line.words().list()[1..5].join(" "))
+}
+
+test "a round waits for its extended closure, and its others keep their length" {
+  var state = demo_state()
+  send_all(edit state, ["ROUND p1,p2 120 EVERY 1000 TIMES 2", "ADVANCE 100"])
+  expect send(edit state, "LID p1 EXTEND 60") == "OK 205"
+  expect send(edit state, "LID p2 EXTEND 60") == "ERR open"
+  send_all(edit state, ["ADVANCE 1900"])
+  expect closures(edit state) == [
+    "p1 shut=25 opened=205 samples=161",
+    "p2 shut=236 opened=356 samples=98",
+    "p1 shut=1025 opened=1145 samples=101",
+    "p2 shut=1176 opened=1296 samples=98",
+  ]
+}
+
+test "a caller's closure can be extended while a round is due, and the round waits" {
+  var state = demo_state()
+  send_all(edit state, ["LID p1 CLOSE 60", "ROUND p2 120", "ADVANCE 10"])
+  expect send(edit state, "LID p1 EXTEND 40") == "OK 100"
+  send_all(edit state, ["ADVANCE 400"])
+  expect closures(edit state)
+    == ["p1 shut=0 opened=100 samples=76", "p2 shut=131 opened=251 samples=98"]
+}
+
+test "canceling a round opens its lid at once, though the closure was extended" {
+  var state = demo_state()
+  send_all(edit state, ["ROUND p1 120", "ADVANCE 100"])
+  expect send(edit state, "LID p1 EXTEND 100") == "OK 245"
+  send_all(edit state, ["ADVANCE 60", "CANCEL 1", "ADVANCE 100"])
+  expect closures(edit state) == ["p1 shut=25 opened=160 samples=116"]
+}
+
 // A caller that cancels a round by an old id mustn't drop someone else's.
 test "a round's id is never used again" {
   var state = demo_state()

@@ -145,6 +145,17 @@ pub fn Sampler.shut_lid(edit self, index: ChamberIndex, seconds: site.LidSeconds
   @closure_count
 }
 
+// Puts off a shut lid's opening, and returns the time at which it will now open.
+pub fn Sampler.extend_closure(edit self, index: ChamberIndex, seconds: site.LidSeconds) -> Int {
+  edit station = @stations[index]
+  if not station.is_shut(@now) { fail Rejection.open }
+  edit closure = station.closure else panic("a shut lid has a closure")
+  opens_at = closure.opens_at + seconds
+  if opens_at - closure.shut_at > station.chamber.lid_limit_s { fail Rejection.limit }
+  closure.opens_at = opens_at
+  opens_at
+}
+
 pub fn Sampler.open_lid(edit self, index: ChamberIndex) {
   claim not @stations[index].is_shut(@now)
 

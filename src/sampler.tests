@@ -51,6 +51,66 @@ test "a lid can't be kept shut by asking for too long, by asking again or by bli
   expect send(edit state, "LID p1 CLOSE") == "OK 2"
 }
 
+test "an extension gives a short closure the time for a good rate" {
+  var state = demo_state()
+  send_all(edit state, ["ADVANCE 30", "LID p1 CLOSE 45", "ADVANCE 40"])
+  var left_alone = copy state
+  send_all(edit left_alone, ["ADVANCE 200"])
+  expect field(send(edit left_alone, "RESULT 1"), "flags") == "poor"
+
+  expect send(edit state, "LID p1 EXTEND 75") == "OK 150"
+  send_all(edit state, ["ADVANCE 200"])
+  expect send(edit state, "RESULTS")
+    == "OK 1\n1 p1 shut=30 opened=150 samples=101 flux=2.002 error=0.015 loss=1.8 r2=0.9998 flags=-"
+}
+
+test "a closure can be extended again until its lid opens, and is aired from then" {
+  var state = demo_state()
+  send_all(edit state, ["LID p1 CLOSE 60"])
+  expect send(edit state, "LID p1 EXTEND 20") == "OK 80"
+  send_all(edit state, ["ADVANCE 79"])
+  expect send(edit state, "LID p1 EXTEND 1") == "OK 81"
+  send_all(edit state, ["ADVANCE 2"])
+  expect send(edit state, "LID p1 EXTEND 1") == "ERR open"
+  send_all(edit state, ["ADVANCE 29"])
+  expect send(edit state, "LID p1 CLOSE 60") == "ERR airing"
+  send_all(edit state, ["ADVANCE 1"])
+  expect send(edit state, "LID p1 CLOSE 60") == "OK 2"
+  expect send(edit state, "RESULT 1").starts_with("OK 1 p1 shut=0 opened=81 samples=57 ")
+}
+
+test "a closure whose lid has opened can't be extended, though its result is pending" {
+  var state = demo_state()
+  send_all(edit state, ["VALVE p8 OPEN", "LID p8 CLOSE 100", "ADVANCE 101"])
+  expect send(edit state, "RESULT 1") == "OK 1 p8 pending"
+  expect send(edit state, "LID p8 EXTEND 30") == "ERR open"
+  send_all(edit state, ["ADVANCE 200"])
+  expect send(edit state, "RESULT 1")
+    == "OK 1 p8 shut=0 opened=100 samples=73 flux=5.483 error=0.027 loss=1.5 r2=1.0000 flags=-"
+}
+
+test "an extended lid can be opened at once, and an extension doesn't shut it again" {
+  var state = demo_state()
+  send_all(edit state, ["LID p1 CLOSE 60", "LID p1 EXTEND 100", "ADVANCE 70", "LID p1 OPEN"])
+  expect send(edit state, "LID p1 EXTEND {each(1, 3_600)}") == "ERR open"
+  send_all(edit state, ["ADVANCE 1"])
+  expect field(send(edit state, "RESULT 1"), "opened") == "70"
+}
+
+test "extensions take a lid up to its limit, counted from when it shut, and no further" {
+  var state = demo_state()
+  send_all(edit state, ["ADVANCE 1000", "LID p1 CLOSE 100", "LID p2 CLOSE", "ADVANCE 99"])
+  expect send(edit state, "LID p2 EXTEND 1") == "ERR limit"
+  expect send(edit state, "LID p1 EXTEND {each(201, 3_600)}") == "ERR limit"
+  expect send(edit state, "LID p1 EXTEND 150") == "OK 1250"
+  send_all(edit state, ["ADVANCE 150"])
+  expect send(edit state, "LID p1 EXTEND 51") == "ERR limit"
+  expect send(edit state, "LID p1 EXTEND 50") == "OK 1300"
+  expect send(edit state, "LID p1 EXTEND 1") == "ERR limit"
+  send_all(edit state, ["ADVANCE 51"])
+  expect lid_of_p1(edit state) == "airing"
+}
+
 // Its chamber p6 has a delay of 30 s, so it clears in 50 s.
 fn demo_sampler() -> Sampler { Sampler(site.demo()) }
 

@@ -67,6 +67,10 @@ pub fn State.shut_lid(edit self, index: ChamberIndex, seconds: LidSeconds) -> Cl
   @sampler.shut_lid(index, seconds)
 }
 
+pub fn State.extend_closure(edit self, index: ChamberIndex, seconds: LidSeconds) -> Int {
+  @sampler.extend_closure(index, seconds)
+}
+
 pub fn State.open_lid(edit self, index: ChamberIndex) { @sampler.open_lid(index) }
 
 pub fn State.cancel_round(edit self, id: RoundId) { @scheduler.cancel(edit @sampler, id) }
