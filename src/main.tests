@@ -160,6 +160,31 @@ test "when several callers shut one lid at once, there's one closure" {
   })
 }
 
+test "extensions that several callers give at once add up, as far as the lid's limit" {
+  with_server(() => {
+    expect send("a", "LID p1 CLOSE 100") == "OK 1"
+    replies =
+      simulate(only: [], () => tasks.map_index(3, i => send("caller-{i}", "LID p1 EXTEND 80")))
+    expect replies.filter(reply => not reply.starts_with("ERR limit ")).sorted()
+      == ["OK 180", "OK 260"]
+    expect send("a", "ADVANCE 400") == "OK 400"
+    expect field(send("a", "RESULT 1"), "opened") == "260"
+  })
+}
+
+test "an extension that's given as the lid opens either comes first or is refused" {
+  with_server(() => {
+    expect send("a", "LID p1 CLOSE 60\nADVANCE 59") == "OK 1\nOK 59"
+    (opener, opened_at) = each(("ADVANCE 1", "60"), ("LID p1 OPEN", "59"))
+    replies =
+      simulate(only: [], () => tasks.map(["LID p1 EXTEND 40", opener], line => send(line, line)))
+    expect replies[0] == "OK 100" or replies[0].starts_with("ERR open ")
+    is_extended = replies[0] == "OK 100" and opener == "ADVANCE 1"
+    expect send("a", "ADVANCE 100").starts_with("OK")
+    expect field(send("a", "RESULT 1"), "opened") == if is_extended { "100" } else { opened_at }
+  })
+}
+
 test "rounds that several callers schedule at once all run, with nobody connected" {
   with_server_at("100", () => {
     replies = simulate(

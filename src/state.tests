@@ -1,5 +1,5 @@
 // Lets callers do anything at all, while an observer checks the rules from what the protocol shows.
-import ./caller { demo_state, field, number, send }
+import ./caller { demo_state, field, number, send, send_all }
 import ./site { Chamber }
 
 // Each one's clearing time is a second for every two meters, and twenty more.
@@ -15,6 +15,7 @@ type Act =
   | valve(Place, Bool)
   | pump(Bool)
   | shut(Place, Seconds?)
+  | extend(Place, Seconds)
   | open(Place)
   | round(Place, Place, Seconds)
   | cancel(Bool)
@@ -47,6 +48,7 @@ fn Observer.act(edit self, act: Act) {
     :pump(is_on) => "PUMP {if is_on { "ON" } else { "OFF" }}"
     :shut(place, none) => "LID {place.name} CLOSE"
     :shut(place, some(seconds)) => "LID {place.name} CLOSE {seconds}"
+    :extend(place, seconds) => "LID {place.name} EXTEND {seconds}"
     :open(place) => "LID {place.name} OPEN"
     :round(first, second, seconds) => "ROUND {first.name},{second.name} {seconds} EVERY 100"
     :cancel(is_first) => "CANCEL {if is_first { 1 } else { 2 }}"
@@ -121,12 +123,56 @@ test "whatever callers do, the rules hold and every closure gets its result" (
   expect observer.rises.size == seconds_shut
 }
 
+// All that a caller can see of the lids, the air, the rounds and the closures.
+fn Observer.report(edit self) -> List<Text> {
+  var replies = ["STATUS", "CHAMBERS", "ROUNDS", "RESULTS"].map(line => @ask(line))
+  for id in 1..=@state.sampler.closure_count { replies.push(@ask("SAMPLES {id}")) }
+  replies
+}
+
+// Four of these are within the limit of `far`.
+type Stretch = Int where 1 <= it <= 30
+
+// What else happens while the lid of `far` is shut.
+type Aside = Act where not (it is :wait(_) | :open(:far) | :extend(:far, _))
+
+test "an extended closure is just like one that was set for that long from the start" (
+  first_seconds: Stretch,
+  steps: [(Aside, Seconds, Stretch); 3],
+) {
+  var extended = Observer(), plain = Observer()
+  whole_seconds = first_seconds + steps.sum(step => step.2)
+  send_all(edit extended.state, ["VALVE far OPEN", "LID far CLOSE {first_seconds}"])
+  send_all(edit plain.state, ["VALVE far OPEN", "LID far CLOSE {whole_seconds}"])
+
+  var opens_at: Int = first_seconds
+  for (aside, seconds, stretch) in steps {
+    // The wait ends by the lid's last shut second.
+    wait = min(seconds, opens_at - 1 - extended.state.sampler.now)
+    extended.act(aside)
+    plain.act(aside)
+    extended.state.advance(wait)
+    plain.state.advance(wait)
+    opens_at += stretch
+    expect extended.ask("LID far EXTEND {stretch}") == "OK {opens_at}"
+  }
+
+  // That's long enough for the closure, its tube and the airing.
+  for _ in 0..120 + 45 {
+    extended.state.advance(1)
+    plain.state.advance(1)
+    expect extended.report() == plain.report()
+  }
+
+  expect extended.ask("RESULT 1").starts_with("OK 1 far shut=0 opened={whole_seconds} ")
+}
+
 type Word = Int where 0 <= it < vocabulary.size
 
 const vocabulary: List<Text> = [
   "STATUS", "CHAMBERS", "VALVE", "PUMP", "LID", "PLOT", "ROUND", "ROUNDS", "CANCEL", "RESULT",
-  "RESULTS", "SAMPLES", "ADVANCE", "OPEN", "CLOSE", "ON", "OFF", "FLUX", "LEAK", "WIND", "IN",
-  "EVERY", "TIMES", "TOTAL", "FROM", "TO", "GAP", "p1", "*", "0", "1", "-1", "nan",
+  "RESULTS", "SAMPLES", "ADVANCE", "OPEN", "CLOSE", "EXTEND", "ON", "OFF", "FLUX", "LEAK", "WIND",
+  "IN", "EVERY", "TIMES", "TOTAL", "FROM", "TO", "GAP", "p1", "*", "0", "1", "-1", "nan",
   "9223372036854775807", "9223372036854775808",
 ]
 

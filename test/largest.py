@@ -24,6 +24,23 @@ def longest_round():
         assert len(caller.listing("SAMPLES 1")) == 3600 - 15 - 8 + 1
 
 
+def most_extensions():
+    """Every lid is extended a second at a time, in its last second, until it's at its limit."""
+    def closures(first_seconds, each_second):
+        with server(speed=0, tube_m=200):
+            caller = Caller()
+            caller.ask_all([f"LID {name} CLOSE {first_seconds}" for name in NAMES])
+            for _ in range(3599):
+                caller.ask_all(each_second + ["ADVANCE 1"])
+            assert caller.refusal(f"LID {NAMES[0]} EXTEND 1") == "limit"
+            caller.ask("ADVANCE 100")
+            return caller.listing("RESULTS"), caller.listing("SAMPLES 1")
+
+    results, samples = closures(1, [f"LID {name} EXTEND 1" for name in NAMES])
+    assert [fields(line)["opened"] for line in results] == ["3600"] * 64
+    assert (results, samples) == closures(3600, [])
+
+
 def full_logbook():
     with server(speed=0, tube_m=1):
         caller = Caller()
@@ -65,7 +82,8 @@ def many_callers_at_top_speed():
                 assert fields(caller.ask("STATUS"))["pump"] == "on"
 
 
-for check in (longest_round, full_logbook, totals_of_full_logbook, many_callers_at_top_speed):
+for check in (longest_round, most_extensions, full_logbook, totals_of_full_logbook,
+              many_callers_at_top_speed):
     started = time.monotonic()
     check()
     print(f"{check.__name__}: {time.monotonic() - started:.1f} s")
