@@ -164,6 +164,10 @@ These hold for any sequence of commands and rounds.
 - No lid stays shut for more of the instrument's seconds than its limit, and that's the lid that the
   simulated air is told of. What the air does under it, and keeping those seconds in step with real
   time, are only tested.
+- A closure can be extended just when its lid is shut and the whole closure would be within the limit.
+  That puts off its opening by the seconds asked for, and changes nothing else in it. It never shuts a
+  lid that has opened, or changes when another shut lid opens. Reading the request, letting it through
+  during a round and the words of the reply are only tested.
 - Every closure is pending for no longer than its lid's limit plus its tube's delay, and then gets
   exactly one result. Looking it up finds it, until a whole logbook of later closures have begun.
   The words of the reply, and that a logbook holds 100,000, are only tested.
@@ -180,6 +184,8 @@ or a closure is fitted, is only tested.
 ## What's only tested
 - For every length of tube, a sample holds under a thousandth of the old air, and under 0.2 ppm of it.
 - A closure gets all the readings that it should, and they're moved back by the right time.
+- An extended closure has the same result, samples and airing as one that was set for that long from
+  the start.
 - A rate with no flag, or only `leak`, is within 10% of the soil's true flux, over thousands of random
   closures. They vary the chambers, weather, fluxes, leaks, gusts and times, what came before, and
   how much of the closure the analyzer missed. The readings are noisy, so this is very likely and not

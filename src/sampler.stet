@@ -22,7 +22,7 @@ pub data Sample { at: Int, ppb: Int }
 
 pub type ClosureId = Int  // They count from 1, in the order that the lids shut.
 
-// The time at which a lid will open is set as it shuts, so nobody has to remember to open it.
+// A lid has a time to open from the moment that it shuts, so nobody has to remember to open it.
 pub data Closure {
   id: ClosureId,
   chamber: ChamberIndex,
@@ -51,6 +51,11 @@ spec fn opens_in_time(station: Station, now: Int) -> Bool {
       station.seconds_shut + max(closure.opens_at - now, 0) <= station.chamber.lid_limit_s
     none => station.seconds_shut == 0
   }
+}
+
+// An extension is checked against the time since `shut_at`, which covers every second spent shut.
+spec fn is_timed_from_shutting(station: Station, now: Int) -> Bool {
+  if station.closure is some(closure) { 0 <= station.seconds_shut <= now - closure.shut_at }
 }
 
 spec fn ends_in_time(station: Station, now: Int) -> Bool {
@@ -88,6 +93,7 @@ pub type Sampler {
   // No lid stays shut past its limit.
   claim every station in @stations { station.seconds_shut <= station.chamber.lid_limit_s }
   claim every station in @stations { opens_in_time(station, @now) }
+  claim every station in @stations { is_timed_from_shutting(station, @now) }
 
   // No closure holds a sample from before the previous chamber's air had cleared.
   claim @feed.history.size == @now
@@ -147,6 +153,27 @@ pub fn Sampler.shut_lid(edit self, index: ChamberIndex, seconds: site.LidSeconds
 
 // Puts off a shut lid's opening, and returns the time at which it will now open.
 pub fn Sampler.extend_closure(edit self, index: ChamberIndex, seconds: site.LidSeconds) -> Int {
+  // A shut lid can always be given more time, as long as the whole closure is within its limit.
+  spec before = old @stations[index]
+  claim succeeds
+    == (before.closure is some(was)
+      and @now < was.opens_at
+      and was.opens_at + seconds <= was.shut_at + before.chamber.lid_limit_s)
+
+  // It's the same closure, with only its time of opening changed.
+  claim if succeeds {
+    before.closure is some(was)
+      and result == was.opens_at + seconds
+      and @stations[index] == Station { ..before, closure: Closure { ..was, opens_at: result } }
+  }
+
+  // No lid that has opened is shut again, and every other lid opens when it was going to.
+  claim @now == old @now
+  claim every at, station in old @stations {
+    @stations[at].is_shut(@now) == station.is_shut(@now)
+      and if at != index or fails { @stations[at] == station }
+  }
+
   edit station = @stations[index]
   if not station.is_shut(@now) { fail Rejection.open }
   edit closure = station.closure else panic("a shut lid has a closure")
