@@ -158,28 +158,29 @@ A chamber needs only a name and a tube, of up to 200 m. The defaults are 20 °C,
 These hold for any sequence of commands and rounds.
 - At most one valve is open, and exactly one whenever the pump runs. So the pump never pulls against
   closed valves. In each second of pumping, air is drawn from that valve's chamber and no other.
-- Each sample that enters a fit is a reading that the analyzer gave after its own chamber, and no
-  other, had fed it for its tube's delay and 20 s more. The longer wait after very different air, and
-  that the air has then cleared, are only tested.
-- No lid stays shut for more of the instrument's seconds than its limit, and that's the lid that the
-  simulated air is told of. What the air does under it, and keeping those seconds in step with real
-  time, are only tested.
+- A reading enters a fit only after its own chamber, and no other, has fed the analyzer for its tube's
+  delay and 20 s more. The longer wait after very different air, and that the air has then cleared,
+  are only tested.
+- No lid stays shut past its limit, counted in the instrument's seconds. Keeping those in step with
+  real time is only tested.
 - A closure can be extended just when its lid is shut and the whole closure would be within the limit.
-  That puts off its opening by the seconds asked for, and changes nothing else in it. It never shuts a
-  lid that has opened, or changes when another shut lid opens. Reading the request, letting it through
-  during a round and the words of the reply are only tested.
+  That moves the time set for its opening by the seconds asked for, and changes nothing else in it. It
+  never shuts a lid that has opened, or changes when another shut lid opens. That the lid then stays
+  shut until that time, and that a round allows the extension and waits for it, are only tested.
 - Every closure is pending for no longer than its lid's limit plus its tube's delay, and then gets
-  exactly one result. Looking it up finds it, until a whole logbook of later closures have begun.
-  The words of the reply, and that a logbook holds 100,000, are only tested.
+  exactly one result. It can be looked up until as many later closures have begun as the server keeps
+  results for. That this number is 100,000 is only tested.
 - A result has a rate just when it has 10 samples or more, and its flags follow from its numbers by
-  the limits above. Every closure that would be `poor` alone gets a line, through the same samples.
-  That the numbers of the curve and the line are right is only tested.
+  the limits under "Results". Every closure that would be `poor` alone also gets a straight line,
+  through the same samples. That the numbers are right, and so that a rate with no flag is close to
+  the truth, is only tested.
 - A plot's carbon and covered seconds come from its own usable rates alone, and never from a `poor`,
   `few` or pending closure. Splitting a window at any second gives two whose covered seconds sum to
-  the whole's. That their carbon does too, and the words of the reply, are only tested.
+  the whole's. That the amount of carbon is right, and adds up in the same way, is only tested.
 
-The proofs say nothing of a second that ends in a panic. That none does, as when a round works a lid
-or a closure is fitted, is only tested.
+For all of these, reading a request, handing it to the proved code and writing the reply are only
+tested. The proofs also say nothing of a request or a second that ends in a panic, which is an
+internal error. That none does is only tested.
 
 ## What's only tested
 - For every length of tube, a sample holds under a thousandth of the old air, and under 0.2 ppm of it.
