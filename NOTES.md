@@ -1,12 +1,7 @@
 # Notes
 
 ## Open questions
-- **Is it right that `EXTEND` is refused when it would keep a lid shut past its limit?** The ticket
-  allows 1 to 3600 s, any number of times, and doesn't mention the limit. Taken alone, that breaks
-  rule 4 and SPEC.md. Rule 4 was kept, so such a request gets `ERR limit` and changes nothing, as with
-  `LID name CLOSE`. It isn't cut short to fit, since the caller would get less time than was asked
-  for. A lid that was shut with no time given is already at its limit, so it can't be extended. For
-  longer closures, a site can raise `lid_limit_s`.
+None.
 
 ## Rules that must always hold
 1. The analyzer never gets air from two chambers at once, and gets it from exactly one whenever the
@@ -33,7 +28,8 @@ is a rare miss from noise.
 - The instrument starts with every lid open, and the pump drawing from the first chamber.
 - Outdoor air has 420 ppm. The plots start with fluxes of 2, 2.5 and so on to 5.5, and then repeat.
 - A lid stays open for 30 s between closures, and until its last closure has its result.
-- `EXTEND` on a lid that isn't shut is `open`, even if its seconds are also over the lid's limit.
+- An `EXTEND` past the lid's limit is refused with `limit`, and isn't cut short. On a lid that isn't
+  shut it's `open`, even if its seconds are also over the limit.
 - Several lids may be shut at once. Shutting one by hand doesn't switch the valve to it.
 - Stopping the pump, even for a second, starts the clearing time again.
 - A round that's longer than the limit of any of its lids is refused, as is one that names a chamber
