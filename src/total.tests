@@ -182,6 +182,15 @@ test "closures by hand count too, and GAP is six hours unless it's given" {
   expect send(edit state, "TOTAL p1").starts_with("OK 1\np1 used=3 skipped=0 covered=21600 ")
 }
 
+test "a six-hourly round that's held up loses nothing from its total" {
+  var state = demo_state()
+  send_all(edit state, ["ROUND p1 120 EVERY 21600", "ROUND p2 120 IN 21500", "ADVANCE 86400"])
+  expect field(send(edit state, "TOTAL p1 GAP 21600"), "covered") == "43121"
+  reply = send(edit state, "TOTAL p1")
+  expect reply.starts_with("OK 1\np1 used=4 skipped=0 covered=64775 ")
+  expect number(reply, "carbon").is_near(1.556, 0.01)
+}
+
 test "a total with wrong names or options is refused" {
   var state = demo_state()
   (request, reason) = each(
