@@ -20,6 +20,8 @@ None.
    the whole's, apart from rounding.
 10. Extending never shuts a lid that has opened, and never changes when another shut lid opens.
 11. An extended closure gives the same result as one that was set for that long from the start.
+12. By default, a total covers all the time between a plot's usable rates that are at most seven hours
+    apart.
 
 Flags come from readings alone. So a plot that changes under a shut lid is outside rules 6 and 7, as
 is a rare miss from noise.

@@ -173,13 +173,27 @@ test "a pending closure plays no part, and a leak's rate is used" {
   expect_total(reply, "OK 1\np2 used=2 skipped=0 covered=3570", carbon: 0.1092, mean: 2.547)
 }
 
-test "closures by hand count too, and GAP is six hours unless it's given" {
-  var state = demo_state()
-  for pause in [21_600, 21_601, 200] {
-    send_all(edit state, ["LID p1 CLOSE 120", "ADVANCE {pause}"])
+// How much less than seven hours lies between two rates.
+type Slack = Int where 0 <= it <= 25_000
+
+test "by default, all the time is covered between rates that are up to seven hours apart" (
+  slacks: [Slack; 3],
+) {
+  var state = demo_state(), covered = 0
+  for slack in slacks {
+    send_all(edit state, ["LID p1 CLOSE 120", "ADVANCE {7 * 3_600 - slack}"])
+    covered += 7 * 3_600 - slack
   }
 
-  expect send(edit state, "TOTAL p1").starts_with("OK 1\np1 used=3 skipped=0 covered=21600 ")
+  send_all(edit state, ["LID p1 CLOSE 120", "ADVANCE 200"])
+  expect send(edit state, "TOTAL p1").starts_with("OK 1\np1 used=4 skipped=0 covered={covered} ")
+}
+
+test "by default, rates that are over seven hours apart aren't joined" {
+  var state = demo_state()
+  (period, rest) = each((25_200, "covered=25200 "), (25_201, nothing))
+  send_all(edit state, ["ROUND p1 120 IN 100 EVERY {period} TIMES 2", "ADVANCE 30000"])
+  expect send(edit state, "TOTAL p1").starts_with("OK 1\np1 used=2 skipped=0 {rest}")
 }
 
 test "a six-hourly round that's held up loses nothing from its total" {
@@ -235,6 +249,8 @@ test "once a result is forgotten, FROM has to be a GAP after the oldest that's l
   expect send(edit state, "TOTAL {each("p1", "p8")}") == "ERR forgotten"
   expect send(edit state, "TOTAL p1 GAP 600 FROM 1599") == "ERR forgotten"
   expect send(edit state, "TOTAL p1 GAP 600 FROM 1600") == "OK 1\np1 used=0 skipped=1 {nothing}"
+  expect send(edit state, "TOTAL p1 FROM 26199 TO 30000") == "ERR forgotten"
+  expect send(edit state, "TOTAL p1 FROM 26200 TO 30000") == "OK 1\np1 used=0 skipped=0 {nothing}"
   expect send(edit state, "TOTAL p9") == "ERR chamber"
 }
 
