@@ -119,7 +119,7 @@ leaking chamber's faint rate may be far too small.**
 
 ## Totals
 `TOTAL` gives a line for each plot, in the order named. Its options may come in any order, and are 0,
-now and 21600 by default. TO may be in the future, but not before FROM, and GAP is from 1 second to
+now and 25200 by default. TO may be in the future, but not before FROM, and GAP is from 1 second to
 366 days. It changes nothing, and works during a round.
 
     p1 used=2 skipped=1 covered=7200 mean=3.993000 carbon=0.345311

@@ -6,7 +6,8 @@ import ./sampler { ClosureId }
 import ./site { LidSeconds }
 import ./total { Gap, Time }
 
-const default_max_gap = 21_600
+// Seven hours, so that a six-hourly round can be held up without leaving a gap in its total.
+const default_max_gap = 25_200
 
 pub type AdvanceSeconds = Int where 1 <= it <= 86_400
 
