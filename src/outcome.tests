@@ -435,3 +435,44 @@ test "in a chamber over a meter tall, such a line is faint" {
   result = result_from_ends(0.5, volume_ml: 10_001)
   expect field(result, "flags") == "faint" and number(result, "flux").is_near(0.305, 0.01)
 }
+
+fn result_after(take state: State, requests: [Str], id: ClosureId = 1) -> Text {
+  send_all(edit state, requests)
+  send(edit state, "RESULT {id}")
+}
+
+fn state_with(chamber: Chamber) -> State {
+  State(Site { chambers: [chamber] }, has_manual_clock: true)
+}
+
+fn expect_close_or_poor(result: Str, flux: F64, tolerance: F64) {
+  is_close = number(result, "flux").is_near(flux, tolerance)
+  expect (result, is_close or field(result, "flags").contains("poor")) == (result, true)
+}
+
+const long_then_short: List<Str> = [
+  "ADVANCE 1187", "PLOT p1 FLUX 15", "PLOT p1 WIND 1", "ROUND p1 300", "ROUND p1 45", "ADVANCE 500",
+]
+
+// Gusts bend these curves so that they begin too low, and the leftover air hides that.
+test "a short closure straight after a long one, in mild gusts, is close or poor" {
+  expect field(result_after(demo_state(), long_then_short, id: 1), "flags") == "-"
+  expect_close_or_poor(result_after(demo_state(), long_then_short, id: 2), 15.0, 1.5)
+
+  chamber = Chamber { name: "a", tube_m: 6, volume_ml: 25_000, area_cm2: 1_000, lid_limit_s: 3_600 }
+  result = result_after(
+    state_with(chamber),
+    ["ADVANCE 20308", "PLOT a WIND 1", "ROUND a 2400", "ROUND a 180", "ADVANCE 3000"],
+    id: 2,
+  )
+  expect_close_or_poor(result, 2.0, 0.2)
+}
+
+test "a gusty closure that's seen only at its two ends is close or poor" {
+  result = result_after(demo_state(), [
+    "ADVANCE 560", "PLOT p1 FLUX 5", "PLOT p1 WIND 2", "LID p1 CLOSE 300", "ADVANCE 20",
+    "VALVE p2 OPEN", "ADVANCE 235", "VALVE p1 OPEN", "ADVANCE 145",
+  ])
+  expect field(result, "samples") == "21"
+  expect_close_or_poor(result, 5.0, 0.5)
+}

@@ -26,6 +26,7 @@ def serve(site, speed):
 class Caller:
     def __init__(self):
         self.file = socket.create_connection(("127.0.0.1", PORT), timeout=60).makefile("rw")
+        self.result_count = 0  # Of those that `repeat` has returned.
 
     def ask_all(self, requests):
         self.file.write("".join(f"{request}\n" for request in requests))
@@ -46,6 +47,16 @@ class Caller:
 
     def listing(self, request):
         return [self.file.readline().strip() for _ in range(int(self.ask(request)))]
+
+    def repeat(self, requests, times):
+        """Returns the fields of the results that all the repeats gave."""
+        for done in range(0, times, 50):
+            self.ask_all(requests * min(50, times - done))
+        results = []
+        while page := self.listing(f"RESULTS {self.result_count + len(results)}"):
+            results += map(fields, page)
+        self.result_count += len(results)
+        return results
 
 
 def fields(line):
