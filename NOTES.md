@@ -11,7 +11,9 @@ None.
    once it's under a thousandth of the analyzer's air, and moves a reading by less than the noise.
 4. No lid stays shut past its limit, whatever callers do or forget to do.
 5. Every closure gets exactly one result. One with too few samples gets a flag, and no made-up rate.
-6. A rate with no flag can be trusted: it's close to what the soil really gave off.
+6. A rate with no flag can be trusted: it's close to what the soil really gave off. From a steady plot
+   in a tight chamber, one with no flag or only `leak` is within 10% of the true flux, whatever came
+   before it and however little of it was seen.
 7. A faint rate from a steady plot, in a tight chamber up to a meter tall, is within 0.1 of the true
    flux.
 8. A `poor`, `few` or pending closure, or another plot's, never adds to a plot's carbon, and forgotten

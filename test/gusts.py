@@ -1,0 +1,89 @@
+#!/usr/bin/env python3
+"""Checks random setups in gusts, each repeated, where a wrong rate is likeliest to pass for a good one.
+
+Closures that are drawn at random are nearly all plainly good or plainly poor. So each setup is tried
+first, and its flux is then set where noise takes many of its rates just too far. The plots are steady
+and the chambers are tight. The seeds are fixed. For a longer search, set SETUPS.
+"""
+import os
+import random
+import statistics
+
+from client import Caller, serve
+from repeats import count_misses
+from trust import random_chamber, spread
+
+SETUPS = int(os.environ.get("SETUPS", 40))
+REPEATS = 500
+AIRING = "ADVANCE 400"
+
+
+# Each of these returns the requests for one closure.
+
+
+def short_and_whole(rng, delay):
+    seconds = int(spread(rng, 32, 150))
+    return [f"LID plot CLOSE {seconds}", f"ADVANCE {seconds}", AIRING]
+
+
+def seen_at_ends(rng, delay):
+    """The first sample comes 15 s after the tube's delay, and the line takes 20 s more to clear."""
+    seconds = int(spread(rng, 200, 1500))
+    first, last = delay + 14 + int(spread(rng, 1, 20)), rng.randint(47, 75)
+    return [f"LID plot CLOSE {seconds}", f"ADVANCE {first}", "PUMP OFF",
+            f"ADVANCE {seconds - first - last}", "PUMP ON", f"ADVANCE {last}", AIRING]
+
+
+def earlier_closure(rng, delay):
+    """The lid stays open after it for as short a time as it may. The analyzer misses most of it."""
+    seconds = int(spread(rng, 200, 1500))
+    return ["PUMP OFF", f"LID plot CLOSE {seconds}", f"ADVANCE {seconds - delay - 20}", "PUMP ON",
+            f"ADVANCE {delay + 20 + max(30, delay - 7)}"]
+
+
+def setups(chamber_height, viewings):
+    """Yields a caller on a fresh server, the setup's random numbers and its closure's requests."""
+    for seed in range(SETUPS):
+        rng = random.Random(seed)
+        chamber = random_chamber(rng, "plot", chamber_height)
+        delay = (chamber["tube_m"] + 1) // 2
+        with serve({"chambers": [chamber]}, speed=0):
+            caller = Caller()
+            caller.ask(AIRING)
+            yield caller, rng, delay, viewings[seed % len(viewings)](rng, delay)
+
+
+def typical_miss(caller, closure, flux):
+    caller.ask(f"PLOT plot FLUX {flux}")
+    return statistics.pstdev((float(result["flux"]) for result in caller.repeat(closure, 30)), flux)
+
+
+def check(name, counts, most_in_one, most_in_all):
+    print(f"{name}: {sum(counts)} in {len(counts) * REPEATS}, and at most {max(counts)} in one setup")
+    assert max(counts) <= most_in_one * REPEATS, f"seed {counts.index(max(counts))}"
+    assert sum(counts) <= most_in_all * REPEATS * len(counts)
+
+
+def rates_are_close_or_poor():
+    misses, usable = [], 0
+    for caller, rng, delay, closure in setups(12, [short_and_whole, seen_at_ends]):
+        caller.ask(f"PLOT plot WIND {spread(rng, 0.2, 4)}")
+        flux = min(typical_miss(caller, closure, 10) / rng.uniform(0.025, 0.06), 100)
+        caller.ask(f"PLOT plot FLUX {flux:.3f}")
+        if rng.random() < 2 / 3:
+            results = caller.repeat(earlier_closure(rng, delay) + closure, REPEATS)[1::2]
+        else:
+            results = caller.repeat(closure, REPEATS)
+        curves = [result for result in results if result["flags"] != "faint"]
+        misses.append(count_misses(curves, flux, flux / 10))
+        usable += sum(result["flags"] == "-" for result in results)
+
+    check("usable and over 10% off", misses, most_in_one=1 / 500, most_in_all=1 / 10_000)
+
+    # Flagging everything would pass that.
+    print(f"{usable} had no flag")
+    assert usable > SETUPS * REPEATS / 20
+
+
+if __name__ == "__main__":
+    rates_are_close_or_poor()
