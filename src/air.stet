@@ -2,7 +2,7 @@
 // instrument learns about it only through the analyzer's readings. Concentrations are CO2 in ppm,
 // and every rate is per second unless it says otherwise.
 import random
-import ./site { ChamberIndex, Site }
+import ./site { Chamber, ChamberIndex, Site }
 
 pub const outdoor_ppm = 420.0  // The instrument knows this, and checks each fit against it.
 const open_lid_exchange = 0.2  // How fast an open chamber trades air with the outdoors.
@@ -73,6 +73,22 @@ fn mix(edit parcels: [F64]) {
     parcels[at] += from_previous - to_next
     from_previous = to_next
   }
+}
+
+// By this many seconds after a gust, the analyzer has next to nothing left of it.
+const gust_seconds = 24
+
+// The covariance that a wind of 1 gives two readings, by how many seconds apart they are. The
+// instrument knows this, since it depends only on the tube and the analyzer.
+pub fn gust_covariances(chamber: Chamber) -> List<F64> {
+  var covariances = List.filled_by(2 * gust_seconds + 1, at => {
+    kept = (1.0 - analyzer_turnover).powi((at - gust_seconds).abs())
+    kept * analyzer_turnover / (2.0 - analyzer_turnover)
+  })
+
+  // The air of each of the two readings was mixed in every second that it spent in the tube.
+  for _ in 0..2 * chamber.delay() { mix(edit covariances) }
+  covariances.split_off(gust_seconds)
 }
 
 pub type Air {

@@ -67,6 +67,21 @@ test "gusts are of the size that was set, and never take a parcel below zero" {
   expect air.plots[0].tube == [0.0]
 }
 
+test "the gusts that reach the analyzer have the covariances that the instrument expects" {
+  tube_m = each(1, 30, 200)
+  var air = still_air(tube_m), excess = List<F64>()
+  air.plots[0].wind = 1.0
+  for _ in 0..40_000 {
+    air.run(0, 1)
+    excess.push(air.analyzer_ppm - outdoor_ppm)
+  }
+
+  for apart, expected in gust_covariances(Chamber { name: "a", tube_m }) {
+    products = List.filled_by(excess.size - apart, at => excess[at] * excess[at + apart])
+    expect (products.sum() / F64(products.size)).is_near(expected, 0.008)
+  }
+}
+
 test "uptake never takes a chamber below zero" {
   var air = still_air(10)
   air.plots[0].flux = -100.0
