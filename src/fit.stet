@@ -3,6 +3,9 @@
 //     ppm(t) = start + slope * (1 - exp(-loss * t)) / loss
 //
 // where `slope` is the rise at the moment that the lid shut, before any loss could slow it.
+import ./air
+import ./noise { Noise }
+import ./site { Chamber }
 
 pub const min_points = 10
 
@@ -33,7 +36,8 @@ pub data Fit {
   start: F64,  // ppm
   slope: F64,  // ppm per second
   slope_error: F64,
-  loss: F64,  // per second
+  slope_margin: F64,  // How far gusts that the points could be hiding may have taken the slope.
+  loss: F64,          // per second
   loss_error: F64,
   r_squared: F64,
 
@@ -44,7 +48,7 @@ pub data Fit {
 
 // The points have to be in order of time, each later than the one before and than the lid's
 // shutting. Returns none if there are too few.
-pub fn fit_rise(points: [Point]) -> Fit? {
+pub fn fit_rise(points: [Point], chamber: Chamber) -> Fit? {
   claim (result is none) == (points.size < min_points)
 
   if points.size < min_points { return none }
@@ -59,10 +63,21 @@ pub fn fit_rise(points: [Point]) -> Fit? {
   determinant = dot(shape, shape) * dot(bend, bend) - dot(shape, bend).powi(2)
   variance = noise_variance(residuals)
   scale = if determinant > 0.0 { variance / determinant } else { F64.infinity() }
+
+  (_, slope_alone) = regress(shape, bend)
+  (_, loss_alone) = regress(bend, shape)
+  noise = Noise(chamber, times(points), [shape, loss_alone], residuals)
+
+  // In a tight chamber the loss is known, which pins the slope down far better. A slope that's
+  // close to that one doesn't rest on how the curve bends, which is what gusts can fake.
+  tight_shape = centered_shape(points, air.soil_exchange)
+  (tight_slope, _) = regress(rise, tight_shape)
+  tight_margin = (slope - tight_slope).abs() + noise.margin(tight_shape)
   Fit {
     start: mean(points.map(point => point.ppm - slope * shape_at(point.seconds, loss))),
     slope,
     slope_error: (scale * dot(bend, bend)).sqrt(),
+    slope_margin: min(noise.margin(slope_alone), tight_margin),
     loss,
     loss_error: if slope == 0.0 {
       F64.infinity()
@@ -105,13 +120,13 @@ pub fn fit_line(points: [Point]) -> Line {
   require points.size >= min_points
 
   rise = centered(points.map(point => point.ppm))
-  times = centered_times(points)
-  (slope, residuals) = regress(rise, times)
+  ramp = centered(times(points))
+  (slope, residuals) = regress(rise, ramp)
   variance = dot(residuals, residuals) / F64(points.size - 2)
   Line {
     start: mean(points.map(point => point.ppm - slope * point.seconds)),
     slope,
-    slope_error: (variance / dot(times, times)).sqrt(),
+    slope_error: (variance / dot(ramp, ramp)).sqrt(),
     scatter: variance.sqrt(),
     r_squared: share_explained(rise, residuals),
   }
@@ -120,11 +135,11 @@ pub fn fit_line(points: [Point]) -> Line {
 // How far the line's slope may be from the rise at the lid's shutting, in a chamber with this loss.
 // The loss flattens the line, and a gap in the points can hide that from its scatter and its start.
 pub fn Line.slope_doubt(self, points: [Point], loss: F64) -> F64 {
-  (share_shown, _) = regress(centered_shape(points, loss), centered_times(points))
+  (share_shown, _) = regress(centered_shape(points, loss), centered(times(points)))
   (@slope.abs() + max_chance_errors * @slope_error) / share_shown - @slope.abs()
 }
 
-fn centered_times(points: [Point]) -> List<F64> { centered(points.map(point => point.seconds)) }
+fn times(points: [Point]) -> List<F64> { points.map(point => point.seconds) }
 
 // The rise after this long, for a slope of 1.
 fn shape_at(seconds: F64, loss: F64) -> F64 { -(-loss * seconds).expm1() / loss }

@@ -1,10 +1,12 @@
 import random
 
+const chamber = Chamber { name: "a", tube_m: 2 }
+
 fn points_of(first: Int, count: Size, ppm_at: fn(F64) -> F64) -> List<Point> {
   List.filled_by(count, i => Point { seconds: F64(first + i), ppm: ppm_at(F64(first + i)) })
 }
 
-fn fitted(points: [Point]) -> Fit { fit_rise(points) else panic("too few points") }
+fn fitted(points: [Point]) -> Fit { fit_rise(points, chamber) else panic("too few points") }
 
 test "a straight rise or fall gives its slope" {
   slope = each(0.5, -0.25)
@@ -28,6 +30,7 @@ test "a slope is in doubt by how far from the expected start its curve begins, e
     start: 430.0,
     slope: 1.0,
     slope_error: 0.0,
+    slope_margin: 0.0,
     loss: 0.01,
     loss_error: 0.0,
     r_squared: 1.0,
@@ -58,9 +61,9 @@ test "noise alone seldom looks like drift, and a slow wave that's smaller than t
 }
 
 test "nine points are too few, and ten are enough" {
-  expect fit_rise([]) is none
-  expect fit_rise(points_of(13, 9, t => t)) is none
-  expect fit_rise(points_of(13, 10, t => t)) is not none
+  expect fit_rise([], chamber) is none
+  expect fit_rise(points_of(13, 9, t => t), chamber) is none
+  expect fit_rise(points_of(13, 10, t => t), chamber) is not none
 }
 
 test "readings that never change give no slope and no sign of a loss" {
@@ -133,6 +136,7 @@ test "however the readings are spaced, an error is never negative or NaN" (
 
   fit = fitted(points)
   expect fit.slope.is_finite() and fit.slope_error >= 0.0 and fit.loss_error >= 0.0
+  expect fit.slope_margin >= 0.0
 }
 
 // The bumps are even about the middle and add up to nothing, so they're the residuals. Their

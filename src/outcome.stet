@@ -17,6 +17,10 @@ const max_relative_error = 0.03
 // The same for its doubt, which shows the errors that leave no scatter.
 const max_relative_doubt = 0.05
 
+// The same for its margin. A rate that's off by less than this share of itself is within 10% of the
+// true flux.
+const max_relative_margin = 0.09
+
 // A chamber with a reading below this may have run out of CO2. Its fall then stops dead, which the
 // fit would take for a leak.
 const empty_ppm = 10.0
@@ -43,7 +47,8 @@ pub type Flag =
 pub data Rate {
   flux: F64,
   flux_error: F64,
-  flux_doubt: F64,  // How far off it may be because the curve has the wrong start or shape.
+  flux_doubt: F64,   // How far off it may be because the curve has the wrong start or shape.
+  flux_margin: F64,  // How far off it may be because of gusts that the readings could be hiding.
   loss: F64,
   loss_error: F64,
   r_squared: F64,
@@ -82,7 +87,7 @@ pub fn assess(closure: Closure, site: Site, history: ProofOnly<List<Second>>) ->
   claim (result.rate is none) == (closure.samples.size < 10)
 
   // The fit gets a point for each of the closure's samples, and no others.
-  claim before fit.fit_rise(fitted) {
+  claim before fit.fit_rise(fitted, _) {
     fitted.size == closure.samples.size and every at, sample in closure.samples {
       identical(fitted[at].ppm, F64(sample.ppb) / 1_000.0)
     }
@@ -90,7 +95,7 @@ pub fn assess(closure: Closure, site: Site, history: ProofOnly<List<Second>>) ->
 
   // Every rate that would be poor alone gets a second chance, from the same points.
   claim (result.line is not none) == (result.rate is some(curve) and curve.is_only_poor())
-  claim before fit.fit_line(fitted) { fit.fit_rise(fitted) returned _ }
+  claim before fit.fit_line(fitted) { fit.fit_rise(fitted, _) returned _ }
 
   chamber = site.chambers[closure.chamber]
 
@@ -101,7 +106,8 @@ pub fn assess(closure: Closure, site: Site, history: ProofOnly<List<Second>>) ->
     ppm: F64(sample.ppb) / 1_000.0,
   })
 
-  rate = fit.fit_rise(points).map(found => to_rate(found, points, site.rise_per_flux(chamber)))
+  rate =
+    fit.fit_rise(points, chamber).map(found => to_rate(found, points, site.rise_per_flux(chamber)))
   line: LineRate? = if rate is some(curve) and curve.is_only_poor() {
     to_line_rate(fit.fit_line(points), points, site, chamber)
   } else {
@@ -124,6 +130,7 @@ fn to_rate(found: Fit, points: [Point], rise_per_flux: F64) -> Rate {
     flux: found.slope / rise_per_flux,
     flux_error: found.slope_error / rise_per_flux,
     flux_doubt: found.slope_doubt(points, air.outdoor_ppm) / rise_per_flux,
+    flux_margin: found.slope_margin / rise_per_flux,
     loss: found.loss * 60.0 * 100.0,
     loss_error: found.loss_error * 60.0 * 100.0,
     r_squared: found.r_squared,
@@ -156,6 +163,7 @@ pub fn Outcome.flags(self) -> List<Flag> {
     == (@rate is some(rate)
       and not (rate.flux_error < 0.03 * rate.flux.abs()
         and rate.flux_doubt < 0.05 * rate.flux.abs()
+        and rate.flux_margin < 0.09 * rate.flux.abs()
         and rate.lowest_ppm >= 10.0))
   claim result.has(:faint)
     == ((result.has(:poor) or result.has(:faint))
@@ -217,5 +225,7 @@ fn Rate.is_leaking(self) -> Bool {
 
 // A flat trace never passes, since still soil can't be told from a chamber with a gaping leak.
 fn Rate.is_precise(self) -> Bool {
-  @flux_error < max_relative_error * @flux.abs() and @flux_doubt < max_relative_doubt * @flux.abs()
+  @flux_error < max_relative_error * @flux.abs()
+    and @flux_doubt < max_relative_doubt * @flux.abs()
+    and @flux_margin < max_relative_margin * @flux.abs()
 }

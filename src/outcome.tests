@@ -72,6 +72,7 @@ const sound_rate = Rate {
   flux: 100.0,
   flux_error: 0.0,
   flux_doubt: 0.0,
+  flux_margin: 0.0,
   loss: 2.0,
   loss_error: 0.0,
   r_squared: 1.0,
@@ -89,12 +90,14 @@ test "a leak is a loss of over 10, and of over three standard errors" {
   expect flags_of(Rate { ..sound_rate, loss: 30.0, loss_error: 9.999 }) == [:leak]
 }
 
-test "a fit is poor once its error is 3% of the flux or its doubt is 5%, for uptake too" {
+test "a fit is poor once its error is 3% of the flux, its doubt 5% or its margin 9%, for uptake too" {
   flux = each(100.0, -100.0)
   expect flags_of(Rate { ..sound_rate, flux, flux_error: 2.999 }) == []
   expect flags_of(Rate { ..sound_rate, flux, flux_error: 3.0 }) == [:poor]
   expect flags_of(Rate { ..sound_rate, flux, flux_doubt: 4.999 }) == []
   expect flags_of(Rate { ..sound_rate, flux, flux_doubt: 5.0 }) == [:poor]
+  expect flags_of(Rate { ..sound_rate, flux, flux_margin: 8.999 }) == []
+  expect flags_of(Rate { ..sound_rate, flux, flux_margin: 9.0 }) == [:poor]
 }
 
 test "a chamber has run out of CO2 once a reading is under 10 ppm" {
@@ -113,6 +116,7 @@ test "a rate's numbers and their errors are converted alike" {
     start: 421.0,
     slope: 3.0,
     slope_error: 0.25,
+    slope_margin: 1.5,
     loss: 0.5,
     loss_error: 0.125,
     r_squared: 0.75,
@@ -124,6 +128,7 @@ test "a rate's numbers and their errors are converted alike" {
     flux: 6.0,
     flux_error: 0.5,
     flux_doubt: 2.0,
+    flux_margin: 3.0,
     loss: 3_000.0,
     loss_error: 750.0,
     r_squared: 0.75,
@@ -475,4 +480,23 @@ test "a gusty closure that's seen only at its two ends is close or poor" {
   ])
   expect field(result, "samples") == "21"
   expect_close_or_poor(result, 5.0, 0.5)
+}
+
+// Their 26 samples could hide gusts that bend the curve, but they agree with a tight chamber's
+// rise.
+test "short closures of a strong flux in still air mostly have no flag" {
+  var state = demo_state()
+  send_all(edit state, ["PLOT p1 FLUX 15", "ROUND p1 45 EVERY 200 TIMES 100", "ADVANCE 20000"])
+  expect send(edit state, "RESULTS").count("flags=-") >= 90
+}
+
+// The owner chose to keep these, from among the points in REVIEWS.md.
+test "a plot that changes under its lid, or a faint one that leaks, can still give a usable rate" {
+  (requests, flux, flags) = each(
+    ("ADVANCE 30,LID p1 CLOSE 120,ADVANCE 40,PLOT p1 LEAK 20,ADVANCE 200", "2.211", "leak"),
+    ("ADVANCE 30,LID p1 CLOSE 120,ADVANCE 60,PLOT p1 FLUX 1.8,ADVANCE 200", "2.141", "leak"),
+    ("PLOT p1 FLUX 0.25,PLOT p1 LEAK 1000,ROUND p1 120,ADVANCE 200", "0.001179", "faint"),
+  )
+  result = result_after(demo_state(), requests.split(',').list())
+  expect field(result, "flux") == flux and field(result, "flags") == flags
 }

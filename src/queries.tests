@@ -6,6 +6,7 @@ fn shown(flux: F64, flux_error: F64) -> Text {
     flux,
     flux_error,
     flux_doubt: 0.0,
+    flux_margin: 0.0,
     loss: 2.0,
     loss_error: 0.0,
     r_squared: 1.0,

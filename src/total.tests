@@ -17,6 +17,7 @@ fn result_of(kind: Kind, flux: F64, shut_at: Int) -> Outcome {
     flux,
     flux_error: 0.0,
     flux_doubt: 0.0,
+    flux_margin: 0.0,
     loss: 2.0,
     loss_error: 0.0,
     r_squared: 1.0,

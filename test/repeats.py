@@ -27,7 +27,8 @@ def short_after_long():
         results = results_of([f"PLOT {name} FLUX {flux}", f"PLOT {name} WIND 1"], pair, 5000, chambers)
         assert len(results) == 10_000
         misses = count_misses(results[1::2], flux, flux / 10)
-        assert misses <= 5, (name, misses)
+        print(f"{long} s and then {short} s on {name}: {misses} misses")
+        assert misses <= 5
 
 
 def seen_at_ends():
@@ -36,9 +37,27 @@ def seen_at_ends():
     results = results_of(["ADVANCE 560", "PLOT p1 FLUX 5", "PLOT p1 WIND 2"], closure, 5000)
     assert [result["samples"] for result in results] == ["21"] * 5000
     misses = count_misses(results, 5, 0.5)
-    assert misses <= 5, misses
+    print(f"seen at its ends: {misses} misses")
+    assert misses <= 5
+
+
+def good_closures():
+    """Flagging everything would pass the checks above."""
+    for requests, flags in [
+        (["ROUND * 120 EVERY 2000 TIMES 125"], "-"),
+        (["ROUND p1 120 EVERY 0 TIMES 1000"], "-"),
+        (["PLOT p1 WIND 1", "ROUND p1 300 EVERY 1000 TIMES 1000"], "-"),
+        (["PLOT p1 FLUX 0.3", "ROUND p1 120 EVERY 1000 TIMES 1000"], "faint"),
+        (["PLOT p2 LEAK 40", "ROUND p2 120 EVERY 1000 TIMES 1000"], "leak"),
+    ]:
+        results = results_of(requests, ["ADVANCE 86400"], 12)
+        assert len(results) == 1000
+        count = sum(result["flags"] == flags for result in results)
+        print(f"{requests}: {count} have flags={flags}")
+        assert count >= 980
 
 
 if __name__ == "__main__":
     short_after_long()
     seen_at_ends()
+    good_closures()

@@ -1,0 +1,74 @@
+// Judges how far noise may have taken a fit. The analyzer's own noise is known, and so is how a
+// gust lingers in the readings. Only the wind has to be judged, from what the fit left unexplained.
+import ./air
+import ./site { Chamber }
+
+// Noise alone seldom takes a fitted number further off than this many standard errors.
+const max_chance_errors = 3.0
+
+const analyzer_variance = air.analyzer_noise_ppm * air.analyzer_noise_ppm
+
+// A wind is given as the variance of its gusts, and is infinite if the readings set no bound on it.
+pub type Noise {
+  times: List<F64>,  // Of the readings, in whole seconds.
+  gust_covariances: List<F64>,
+  strongest_wind: F64 = F64.infinity(),  // The most that the residuals could well be hiding.
+}
+
+// The fit took a level and each of `shapes` out of the readings. The shapes have to be centered,
+// and orthogonal to each other.
+pub fn Noise.new(
+  chamber: Chamber,
+  take times: List<F64>,
+  shapes: [List<F64>],
+  residuals: [F64],
+) -> Noise {
+  var noise = Noise { times, gust_covariances: air.gust_covariances(chamber) }
+
+  // What a wind of 1 would add to the residuals' squares, which is roughly how many separate gusts
+  // they show. A fit to few readings takes up nearly all of them.
+  gusts_shown = F64(residuals.size) * noise.gust_covariances[0]
+    - noise.gust_variance(List.filled(residuals.size, 1.0))
+    - shapes.sum(shape => noise.gust_variance(shape))
+  if not (gusts_shown > 0.0) { return noise }
+
+  freedom = F64(residuals.size - 1 - shapes.size)
+  excess = max(sum_of_squares(residuals) - analyzer_variance * freedom, 0.0)
+
+  // By chance, the analyzer and the gusts may each have been a standard deviation quieter than
+  // usual.
+  hidden = analyzer_variance * (2.0 * freedom).sqrt()
+  noise.strongest_wind = (excess + hidden) / gusts_shown * (2.0 / gusts_shown).sqrt().exp()
+  noise
+}
+
+// How far the strongest wind could take the fitted multiple of this shape.
+pub fn Noise.margin(self, shape: [F64]) -> F64 {
+  max_chance_errors * @error_in_wind(shape, @strongest_wind)
+}
+
+fn Noise.error_in_wind(self, shape: [F64], wind: F64) -> F64 {
+  squares = sum_of_squares(shape)
+  if not (squares > 0.0) { return F64.infinity() }
+  ((analyzer_variance + wind * @gust_variance(shape)) / squares).sqrt()
+}
+
+// The variance that a wind of 1 gives the readings along this shape. It nears 1 for a long, smooth
+// one, and is less for one that rests on a few readings.
+fn Noise.gust_variance(self, shape: [F64]) -> F64 {
+  var total = 0.0
+  for at, weight in shape {
+    var nearby = weight * @gust_covariances[0]
+    for later in at + 1..shape.size {
+      apart = (@times[later] - @times[at]).to_int() else panic("a reading's time is finite")
+      covariance = @gust_covariances.get(apart) else break
+      nearby += 2.0 * shape[later] * covariance
+    }
+
+    total += weight * nearby
+  }
+
+  total / sum_of_squares(shape)
+}
+
+fn sum_of_squares(values: [F64]) -> F64 { values.sum(value => value * value) }
