@@ -500,3 +500,20 @@ test "a plot that changes under its lid, or a faint one that leaks, can still gi
   result = result_after(demo_state(), requests.split(',').list())
   expect field(result, "flux") == flux and field(result, "flags") == flags
 }
+
+test "a gusty faint closure that's seen only at its two ends is close or poor" {
+  chamber = Chamber {
+    name: "a",
+    tube_m: 100,
+    volume_ml: 100_000,
+    area_cm2: 1_000,
+    lid_limit_s: 600,
+  }
+
+  result = result_after(state_with(chamber), [
+    "ADVANCE 930", "PLOT a FLUX 0.95", "PLOT a WIND 1", "LID a CLOSE 450", "ADVANCE 71", "PUMP OFF",
+    "ADVANCE 342", "PUMP ON", "ADVANCE 200",
+  ])
+  expect field(result, "samples") == "17"
+  expect_close_or_poor(result, 0.95, 0.1)
+}

@@ -41,6 +41,16 @@ def seen_at_ends():
     assert misses <= 5
 
 
+def faint_seen_at_ends():
+    tall = [{"name": "a", "tube_m": 100, "volume_ml": 100000, "area_cm2": 1000, "lid_limit_s": 600}]
+    closure = ["LID a CLOSE 450", "ADVANCE 71", "PUMP OFF", "ADVANCE 342", "PUMP ON", "ADVANCE 437"]
+    results = results_of(["ADVANCE 930", "PLOT a FLUX 0.95", "PLOT a WIND 1"], closure, 5000, tall)
+    assert [result["samples"] for result in results] == ["17"] * 5000
+    misses = count_misses(results, 0.95, 0.1)
+    print(f"faint and seen at its ends: {misses} misses")
+    assert misses <= 5
+
+
 def good_closures():
     """Flagging everything would pass the checks above."""
     for requests, flags in [
@@ -60,4 +70,5 @@ def good_closures():
 if __name__ == "__main__":
     short_after_long()
     seen_at_ends()
+    faint_seen_at_ends()
     good_closures()
