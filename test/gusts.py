@@ -5,6 +5,7 @@ Closures that are drawn at random are nearly all plainly good or plainly poor. S
 first, and its flux is then set where noise takes many of its rates just too far. The plots are steady
 and the chambers are tight. The seeds are fixed. For a longer search, set SETUPS.
 """
+import math
 import os
 import random
 import statistics
@@ -26,12 +27,21 @@ def short_and_whole(rng, delay):
     return [f"LID plot CLOSE {seconds}", f"ADVANCE {seconds}", AIRING]
 
 
-def seen_at_ends(rng, delay):
-    """The first sample comes 15 s after the tube's delay, and the line takes 20 s more to clear."""
-    seconds = int(spread(rng, 200, 1500))
-    first, last = delay + 14 + int(spread(rng, 1, 20)), rng.randint(47, 75)
+def with_gap(seconds, first, last):
     return [f"LID plot CLOSE {seconds}", f"ADVANCE {first}", "PUMP OFF",
             f"ADVANCE {seconds - first - last}", "PUMP ON", f"ADVANCE {last}", AIRING]
+
+
+def seen_at_ends(rng, delay):
+    """The first sample comes 15 s after the tube's delay. A large rise is slow to clear the line."""
+    first = delay + 14 + int(spread(rng, 1, 20))
+    return with_gap(int(spread(rng, 200, 1500)), first, last=rng.randint(47, 75))
+
+
+def glimpsed_at_ends(rng, delay):
+    """A faint rise clears the line quickly, so this has about 10 to 25 samples."""
+    first = delay + 14 + rng.randint(3, 12)
+    return with_gap(rng.randint(250, 700), first, last=rng.randint(34, 40))
 
 
 def earlier_closure(rng, delay):
@@ -56,6 +66,12 @@ def setups(chamber_height, viewings):
 def typical_miss(caller, closure, flux):
     caller.ask(f"PLOT plot FLUX {flux}")
     return statistics.pstdev((float(result["flux"]) for result in caller.repeat(closure, 30)), flux)
+
+
+def share_lost(closure):
+    """How much of a tight chamber's rise the soil takes back during this closure."""
+    loss = 0.0003 * int(closure[0].split()[-1])
+    return 1 + math.expm1(-loss) / loss
 
 
 def check(name, counts, most_in_one, most_in_all):
@@ -85,5 +101,23 @@ def rates_are_close_or_poor():
     assert usable > SETUPS * REPEATS / 20
 
 
+def faint_rates_are_close_or_poor():
+    misses, faint = [], 0
+    for caller, rng, delay, closure in setups(100, [glimpsed_at_ends, glimpsed_at_ends, seen_at_ends]):
+        caller.ask(f"PLOT plot WIND {spread(rng, 0.3, 1.2)}")
+
+        # The soil's own loss flattens a line, so its miss grows with the flux.
+        flux = rng.choice([1, -1]) * min(rng.uniform(0.06, 0.09) / share_lost(closure), 1.05)
+        caller.ask(f"PLOT plot FLUX {flux:.3f}")
+        lines = [result for result in caller.repeat(closure, REPEATS) if result["flags"] == "faint"]
+        misses.append(count_misses(lines, flux, 0.1))
+        faint += len(lines)
+
+    check("faint and over 0.1 off", misses, most_in_one=1 / 500, most_in_all=1 / 10_000)
+    print(f"{faint} were faint")
+    assert faint > SETUPS * REPEATS / 100
+
+
 if __name__ == "__main__":
     rates_are_close_or_poor()
+    faint_rates_are_close_or_poor()
