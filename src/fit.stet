@@ -25,9 +25,6 @@ const max_chance_drift = 2.0
 // what the drift shows. This was chosen by trial, on closures whose leak changes partway.
 const miss_per_drift = 5.0
 
-// Noise alone seldom takes a line's slope further off than this many standard errors.
-const max_chance_errors = 3.0
-
 // A concentration, and how long after the lid shut the chamber held it.
 pub data Point { seconds: F64, ppm: F64 }
 
@@ -111,22 +108,25 @@ pub data Line {
   start: F64,  // ppm
   slope: F64,  // ppm per second
   slope_error: F64,
-  scatter: F64,  // The standard deviation of the residuals, in ppm.
+  slope_margin: F64,  // As for a curve.
+  scatter: F64,       // The standard deviation of the residuals, in ppm.
   r_squared: F64,
 }
 
 // Fits by ordinary least squares. The points have to be as `fit_rise` needs them.
-pub fn fit_line(points: [Point]) -> Line {
+pub fn fit_line(points: [Point], chamber: Chamber) -> Line {
   require points.size >= min_points
 
   rise = centered(points.map(point => point.ppm))
   ramp = centered(times(points))
   (slope, residuals) = regress(rise, ramp)
   variance = dot(residuals, residuals) / F64(points.size - 2)
+  noise = Noise(chamber, times(points), [ramp], residuals)
   Line {
     start: mean(points.map(point => point.ppm - slope * point.seconds)),
     slope,
     slope_error: (variance / dot(ramp, ramp)).sqrt(),
+    slope_margin: noise.margin(ramp),
     scatter: variance.sqrt(),
     r_squared: share_explained(rise, residuals),
   }
@@ -136,7 +136,7 @@ pub fn fit_line(points: [Point]) -> Line {
 // The loss flattens the line, and a gap in the points can hide that from its scatter and its start.
 pub fn Line.slope_doubt(self, points: [Point], loss: F64) -> F64 {
   (share_shown, _) = regress(centered_shape(points, loss), centered(times(points)))
-  (@slope.abs() + max_chance_errors * @slope_error) / share_shown - @slope.abs()
+  (@slope.abs() + @slope_margin) / share_shown - @slope.abs()
 }
 
 fn times(points: [Point]) -> List<F64> { points.map(point => point.seconds) }

@@ -145,7 +145,7 @@ test "a line has the numbers of ordinary least squares" {
   slope = each(0.5, -2.0)
   var points = points_of(13, 10, t => 421.0 + slope * t)
   for at, bump in [1.0, 0.0, 0.0, 0.0, -1.0, -1.0, 0.0, 0.0, 0.0, 1.0] { points[at].ppm += bump }
-  line = fit_line(points)
+  line = fit_line(points, chamber)
   expect line.start.is_near(421.0, 1e-9) and line.slope.is_near(slope, 1e-9)
   expect line.scatter.is_near((4.0 / 8.0).sqrt(), 1e-9)
   expect line.slope_error.is_near((4.0 / 8.0 / 82.5).sqrt(), 1e-9)
@@ -153,15 +153,16 @@ test "a line has the numbers of ordinary least squares" {
 }
 
 test "readings that never change give a flat line" {
-  expect fit_line(points_of(13, 50, _ => 420.0))
-    == Line { start: 420.0, slope: 0.0, slope_error: 0.0, scatter: 0.0, r_squared: 0.0 }
+  line = fit_line(points_of(13, 50, _ => 420.0), chamber)
+  expect line
+    == Line { ..line, start: 420.0, slope: 0.0, slope_error: 0.0, scatter: 0.0, r_squared: 0.0 }
 }
 
-test "a line's doubt is what the loss took from its slope, and three standard errors" {
+test "a line's doubt is what the loss took from its slope, and its margin" {
   slope = each(0.5, -0.5)
   all_points = points_of(13, 3_000, t => 420.0 + slope / 0.0003 * (1.0 - (-0.0003 * t).exp()))
   points = all_points[..each(0, 20, 2_900)] + all_points[2_900..]
-  line = Line { ..fit_line(points), slope_error: 0.0 }
+  line = Line { ..fit_line(points, chamber), slope_margin: 0.0 }
   expect line.slope_doubt(points, 0.0003).is_near((slope - line.slope).abs(), 1e-9)
-  expect Line { ..line, slope_error: 0.25 }.slope_doubt(points, 1e-12).is_near(0.75, 1e-6)
+  expect Line { ..line, slope_margin: 0.75 }.slope_doubt(points, 1e-12).is_near(0.75, 1e-6)
 }

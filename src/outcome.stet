@@ -33,7 +33,8 @@ const max_faint_scatter_ppm = 0.3
 const max_faint_offset_ppm = 0.3
 
 // In a tight chamber up to this tall, a faint rate has to be this close to the true flux. The
-// limits above aren't enough for that, since the soil's own loss flattens a long closure's line.
+// limits above aren't enough for that, since the soil's own loss flattens a long closure's line,
+// and gusts can tilt one that was seen in part.
 const max_promised_height_cm = 100.0
 const max_faint_doubt = 0.1
 
@@ -95,7 +96,7 @@ pub fn assess(closure: Closure, site: Site, history: ProofOnly<List<Second>>) ->
 
   // Every rate that would be poor alone gets a second chance, from the same points.
   claim (result.line is not none) == (result.rate is some(curve) and curve.is_only_poor())
-  claim before fit.fit_line(fitted) { fit.fit_rise(fitted, _) returned _ }
+  claim before fit.fit_line(fitted, _) { fit.fit_rise(fitted, _) returned _ }
 
   chamber = site.chambers[closure.chamber]
 
@@ -109,7 +110,7 @@ pub fn assess(closure: Closure, site: Site, history: ProofOnly<List<Second>>) ->
   rate =
     fit.fit_rise(points, chamber).map(found => to_rate(found, points, site.rise_per_flux(chamber)))
   line: LineRate? = if rate is some(curve) and curve.is_only_poor() {
-    to_line_rate(fit.fit_line(points), points, site, chamber)
+    to_line_rate(fit.fit_line(points, chamber), points, site, chamber)
   } else {
     none
   }

@@ -403,6 +403,7 @@ test "a line's flux and its error are converted alike" {
     start: 421.0,
     slope: 4.0 * unit,
     slope_error: 0.5 * unit,
+    slope_margin: 2.0 * unit,
     scatter: 0.125,
     r_squared: 0.75,
   }
@@ -432,8 +433,8 @@ fn result_from_ends(flux: F64, volume_ml: site.Milliliters) -> Text {
 test "a line that the soil's own loss takes over 0.1 off is poor, and a smaller one is faint" {
   sign = each(1.0, -1.0)
   expect field(result_from_ends(sign * 0.5, volume_ml: 10_000), "flags") == "poor"
-  result = result_from_ends(sign * 0.24, volume_ml: 10_000)
-  expect field(result, "flags") == "faint" and number(result, "flux").is_near(sign * 0.24, 0.1)
+  result = result_from_ends(sign * 0.22, volume_ml: 10_000)
+  expect field(result, "flags") == "faint" and number(result, "flux").is_near(sign * 0.22, 0.1)
 }
 
 test "in a chamber over a meter tall, such a line is faint" {
