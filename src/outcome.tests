@@ -518,3 +518,11 @@ test "a gusty faint closure that's seen only at its two ends is close or poor" {
   expect field(result, "samples") == "17"
   expect_close_or_poor(result, 0.95, 0.1)
 }
+
+test "mild gusts don't get a tight chamber called leaky" {
+  result =
+    result_after(demo_state(), ["ADVANCE 192", "PLOT p8 WIND 1", "ROUND p8 60", "ADVANCE 300"])
+  expect field(result, "flags") == "poor"
+  expect number(result, "flux").is_near(5.5, 3.0 * number(result, "error"))
+  expect not field(result_after(demo_state(), long_then_short, id: 2), "flags").contains("leak")
+}

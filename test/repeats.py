@@ -19,6 +19,16 @@ def count_misses(results, flux, tolerance):
                and abs(float(result["flux"]) - flux) > tolerance for result in results)
 
 
+def count_leaks(results):
+    return sum("leak" in result["flags"] for result in results)
+
+
+def count_past_error(results, flux):
+    """Counts the rates that are more than three times their own error from the truth."""
+    return sum(result["error"] != "-" and abs(float(result["flux"]) - flux) > 3 * float(result["error"])
+               for result in results)
+
+
 def short_after_long():
     wide = [{"name": "a", "tube_m": 6, "volume_ml": 25000, "area_cm2": 1000, "lid_limit_s": 3600}]
     for chambers, name, flux, long, short in [(BUILT_IN, "p1", 15, 300, 45), (wide, "a", 2, 2400, 180),
@@ -51,6 +61,14 @@ def faint_seen_at_ends():
     assert misses <= 5
 
 
+def short_and_tight():
+    results = results_of(["PLOT p8 WIND 1", "ROUND p8 60 EVERY 1000 TIMES 5000"], ["ADVANCE 86400"], 58)
+    assert len(results) == 5000 and all(result["error"] != "-" for result in results)
+    leaks, past_error = count_leaks(results), count_past_error(results, 5.5)
+    print(f"60 s on p8: {leaks} leaks, and {past_error} over three errors off")
+    assert leaks <= 50 and past_error <= 100
+
+
 def good_closures():
     """Flagging everything would pass the checks above."""
     for requests, flags in [
@@ -71,4 +89,5 @@ if __name__ == "__main__":
     short_after_long()
     seen_at_ends()
     faint_seen_at_ends()
+    short_and_tight()
     good_closures()
