@@ -11,7 +11,7 @@ import random
 import statistics
 
 from client import Caller, serve
-from repeats import count_misses
+from repeats import count_leaks, count_misses, count_past_error
 from trust import random_chamber, spread
 
 SETUPS = int(os.environ.get("SETUPS", 40))
@@ -118,6 +118,29 @@ def faint_rates_are_close_or_poor():
     assert faint > SETUPS * REPEATS / 100
 
 
+def leaks_and_errors_are_honest():
+    leaks, past_error, sizes = [], [], []
+    for caller, rng, delay, closure in setups(12, [short_and_whole, short_and_whole, seen_at_ends]):
+        flux = round(spread(rng, 2, 10), 3)
+        caller.ask_all([f"PLOT plot WIND {spread(rng, 0.2, 10)}", f"PLOT plot FLUX {flux}"])
+        results = caller.repeat(closure, REPEATS)
+        leaks.append(count_leaks(results))
+
+        # A line's error leaves out what the soil took from it.
+        curves = [result for result in results if result["flags"] != "faint"]
+        past_error.append(count_past_error(curves, flux))
+        sizes += [abs(float(result["flux"]) - flux) / float(result["error"])
+                  for result in curves if result["error"] != "-"]
+
+    check("called leaky", leaks, most_in_one=1 / 100, most_in_all=1 / 700)
+    check("over three errors off", past_error, most_in_one=1 / 20, most_in_all=1 / 100)
+
+    # Huge errors would pass that. Half of all misses are under 0.67 of a true standard error.
+    print(f"half were under {statistics.median(sizes):.2f} errors off")
+    assert statistics.median(sizes) > 0.67 / 2
+
+
 if __name__ == "__main__":
     rates_are_close_or_poor()
     faint_rates_are_close_or_poor()
+    leaks_and_errors_are_honest()
