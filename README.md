@@ -28,7 +28,7 @@ Connect with any line client, and type what follows each `>`:
     OK 900
     > RESULTS
     OK 4
-    1 p1 shut=25 opened=145 samples=101 flux=1.991 error=0.015 loss=1.4 r2=0.9998 flags=-
+    1 p1 shut=25 opened=145 samples=101 flux=1.991 error=0.018 loss=1.4 r2=0.9998 flags=-
     2 p2 shut=176 opened=296 samples=98 flux=2.459 error=0.026 loss=40.4 r2=0.9996 flags=leak
     3 p3 shut=334 opened=454 samples=98 flux=3.835 error=1.915 loss=24.3 r2=0.8838 flags=poor
     4 p8 shut=532 opened=652 samples=98 flux=5.522 error=0.020 loss=2.1 r2=1.0000 flags=-

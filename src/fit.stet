@@ -28,14 +28,15 @@ const miss_per_drift = 5.0
 // A concentration, and how long after the lid shut the chamber held it.
 pub data Point { seconds: F64, ppm: F64 }
 
-// Each error is one standard error, and is infinite if the points set no bound on its number.
+// An error is one standard error, and a margin is how far gusts that the points could be hiding may
+// have taken its number. Each is infinite if the points set no bound on it.
 pub data Fit {
   start: F64,  // ppm
   slope: F64,  // ppm per second
   slope_error: F64,
-  slope_margin: F64,  // How far gusts that the points could be hiding may have taken the slope.
-  loss: F64,          // per second
-  loss_error: F64,
+  slope_margin: F64,
+  loss: F64,  // per second
+  loss_margin: F64,
   r_squared: F64,
 
   // How many times larger the errors would be if they were judged by whole stretches of points.
@@ -54,16 +55,13 @@ pub fn fit_rise(points: [Point], chamber: Chamber) -> Fit? {
   shape = centered_shape(points, loss)
   (slope, residuals) = regress(rise, shape)
 
-  // The errors allow for slope and loss being able to make up for each other. If they can do so
-  // entirely, the determinant is zero, or below it by rounding.
+  // Slope and loss can make up for each other, so each is pinned down only by the part of its
+  // effect that the other can't mimic.
   bend = centered(points.map(point => shape_change(point.seconds, loss)))
-  determinant = dot(shape, shape) * dot(bend, bend) - dot(shape, bend).powi(2)
-  variance = noise_variance(residuals)
-  scale = if determinant > 0.0 { variance / determinant } else { F64.infinity() }
-
   (_, slope_alone) = regress(shape, bend)
   (_, loss_alone) = regress(bend, shape)
   noise = Noise(chamber, times(points), [shape, loss_alone], residuals)
+  variance = noise.residual_variance
 
   // In a tight chamber the loss is known, which pins the slope down far better. A slope that's
   // close to that one doesn't rest on how the curve bends, which is what gusts can fake.
@@ -73,14 +71,10 @@ pub fn fit_rise(points: [Point], chamber: Chamber) -> Fit? {
   Fit {
     start: mean(points.map(point => point.ppm - slope * shape_at(point.seconds, loss))),
     slope,
-    slope_error: (scale * dot(bend, bend)).sqrt(),
+    slope_error: noise.error(slope_alone),
     slope_margin: min(noise.margin(slope_alone), tight_margin),
     loss,
-    loss_error: if slope == 0.0 {
-      F64.infinity()
-    } else {
-      (scale * dot(shape, shape)).sqrt() / slope.abs()
-    },
+    loss_margin: noise.margin(loss_alone) / slope.abs(),
     r_squared: share_explained(rise, residuals),
     drift: if variance == 0.0 { 0.0 } else { (stretch_variance(residuals) / variance).sqrt() },
   }
@@ -108,8 +102,8 @@ pub data Line {
   start: F64,  // ppm
   slope: F64,  // ppm per second
   slope_error: F64,
-  slope_margin: F64,  // As for a curve.
-  scatter: F64,       // The standard deviation of the residuals, in ppm.
+  slope_margin: F64,
+  scatter: F64,  // The standard deviation of the residuals, in ppm.
   r_squared: F64,
 }
 
@@ -120,14 +114,13 @@ pub fn fit_line(points: [Point], chamber: Chamber) -> Line {
   rise = centered(points.map(point => point.ppm))
   ramp = centered(times(points))
   (slope, residuals) = regress(rise, ramp)
-  variance = dot(residuals, residuals) / F64(points.size - 2)
   noise = Noise(chamber, times(points), [ramp], residuals)
   Line {
     start: mean(points.map(point => point.ppm - slope * point.seconds)),
     slope,
-    slope_error: (variance / dot(ramp, ramp)).sqrt(),
+    slope_error: noise.error(ramp),
     slope_margin: noise.margin(ramp),
-    scatter: variance.sqrt(),
+    scatter: (dot(residuals, residuals) / F64(points.size - 2)).sqrt(),
     r_squared: share_explained(rise, residuals),
   }
 }
@@ -196,17 +189,8 @@ fn share_explained(rise: [F64], residuals: [F64]) -> F64 {
   if spread == 0.0 { 0.0 } else { 1.0 - dot(residuals, residuals) / spread }
 }
 
-// Gusts, or a curve of the wrong shape, make neighboring residuals alike. The samples are then
-// worth less than independent ones, so the variance is raised to match.
-fn noise_variance(residuals: [F64]) -> F64 {
-  squares = dot(residuals, residuals)
-  if squares == 0.0 { return 0.0 }
-  likeness = max(dot(residuals[1..], residuals[..residuals.size - 1]) / squares, 0.0)
-  squares / F64(residuals.size - 3) * (1.0 + likeness) / (1.0 - likeness)
-}
-
-// The same variance, from the sums of long stretches. A slow drift adds up there, even if it's too
-// small to be seen from one point to the next.
+// The residuals' variance, from the sums of long stretches. A slow drift adds up there, even if
+// it's too small to be seen from one point to the next.
 fn stretch_variance(residuals: [F64]) -> F64 {
   var squares = 0.0
   for at in 0..stretch_count {

@@ -32,7 +32,7 @@ test "a slope is in doubt by how far from the expected start its curve begins, e
     slope_error: 0.0,
     slope_margin: 0.0,
     loss: 0.01,
-    loss_error: 0.0,
+    loss_margin: 0.0,
     r_squared: 1.0,
     drift: 1.0,
   }
@@ -68,7 +68,7 @@ test "nine points are too few, and ten are enough" {
 
 test "readings that never change give no slope and no sign of a loss" {
   fit = fitted(points_of(13, 50, _ => 420.0))
-  expect fit == Fit { ..fit, slope: 0.0, loss_error: F64.infinity(), r_squared: 0.0 }
+  expect fit == Fit { ..fit, slope: 0.0, loss_margin: F64.infinity(), r_squared: 0.0 }
 }
 
 test "the reported errors match how much the answers really vary" {
@@ -78,12 +78,13 @@ test "the reported errors match how much the answers really vary" {
       points_of(13, 100, t => 420.0 + 100.0 * (1.0 - (-0.005 * t).exp()) + 0.2 * rng.normal())
     )
     slope_misses.push((fit.slope - 0.5) / fit.slope_error)
-    loss_misses.push((fit.loss - 0.005) / fit.loss_error)
+    loss_misses.push((fit.loss - 0.005) / (fit.loss_margin / 3.0))
   }
 
-  for misses in [slope_misses, loss_misses] {
-    expect 0.85 < (dot(misses, misses) / 300.0).sqrt() < 1.15
-  }
+  expect 0.85 < (dot(slope_misses, slope_misses) / 300.0).sqrt() < 1.15
+
+  // A margin also allows for gusts, which these points don't have but can't rule out.
+  expect 0.55 < (dot(loss_misses, loss_misses) / 300.0).sqrt() < 0.75
 }
 
 // How far the slope is from the truth, in its own standard errors, as a root mean square.
@@ -107,10 +108,6 @@ test "the reported error allows for gusts that linger in the analyzer" {
   expect 0.85 < typical_miss(200, likeness: 2.0 / 3.0) < 1.2
 }
 
-test "the scatter allows for the three numbers that were fitted" {
-  expect noise_variance([1.0, -1.0, 1.0, -1.0, 1.0, -1.0, 1.0, -1.0, 1.0, -1.0]) == 10.0 / 7.0
-}
-
 type Start = Int where 13 <= it <= 3_600
 
 test "any readings give a finite slope and error" (first: Start, ppb: [i32; 10], more: List<i32>) {
@@ -118,7 +115,7 @@ test "any readings give a finite slope and error" (first: Start, ppb: [i32; 10],
   fit = fitted(
     points_of(first, readings.size, t => F64(readings[t.to_int_clamped() - first]) / 1_000.0)
   )
-  expect fit.slope.is_finite() and fit.slope_error.is_finite() and not fit.loss_error.is_nan()
+  expect fit.slope.is_finite() and fit.slope_error.is_finite() and not fit.loss_margin.is_nan()
   expect -0.000001 <= fit.r_squared <= 1.0
 }
 
@@ -135,7 +132,7 @@ test "however the readings are spaced, an error is never negative or NaN" (
   }
 
   fit = fitted(points)
-  expect fit.slope.is_finite() and fit.slope_error >= 0.0 and fit.loss_error >= 0.0
+  expect fit.slope.is_finite() and fit.slope_error >= 0.0 and fit.loss_margin >= 0.0
   expect fit.slope_margin >= 0.0
 }
 
@@ -148,14 +145,13 @@ test "a line has the numbers of ordinary least squares" {
   line = fit_line(points, chamber)
   expect line.start.is_near(421.0, 1e-9) and line.slope.is_near(slope, 1e-9)
   expect line.scatter.is_near((4.0 / 8.0).sqrt(), 1e-9)
-  expect line.slope_error.is_near((4.0 / 8.0 / 82.5).sqrt(), 1e-9)
   expect line.r_squared.is_near(1.0 - 4.0 / (4.0 + 82.5 * slope * slope), 1e-9)
 }
 
-test "readings that never change give a flat line" {
+test "readings that never change give a flat line, whose error is from the analyzer's own noise" {
   line = fit_line(points_of(13, 50, _ => 420.0), chamber)
-  expect line
-    == Line { ..line, start: 420.0, slope: 0.0, slope_error: 0.0, scatter: 0.0, r_squared: 0.0 }
+  expect line == Line { ..line, start: 420.0, slope: 0.0, scatter: 0.0, r_squared: 0.0 }
+  expect line.slope_error.is_near(0.2 / (50.0 * (50.0 * 50.0 - 1.0) / 12.0).sqrt(), 1e-9)
 }
 
 test "a line's doubt is what the loss took from its slope, and its margin" {
@@ -165,4 +161,21 @@ test "a line's doubt is what the loss took from its slope, and its margin" {
   line = Line { ..fit_line(points, chamber), slope_margin: 0.0 }
   expect line.slope_doubt(points, 0.0003).is_near((slope - line.slope).abs(), 1e-9)
   expect Line { ..line, slope_margin: 0.75 }.slope_doubt(points, 1e-12).is_near(0.75, 1e-6)
+}
+
+test "a line's error matches how much its slope really varies in gusts" {
+  wind = each(0.3, 3.0)
+  var rng = random.new(7), misses = List<F64>(), gust = 0.0
+  for _ in 0..300 {
+    var points = points_of(13, 100, t => 420.0 + 0.05 * t)
+    for edit point in points {
+      gust += (wind * rng.normal() - gust) / 3.0
+      point.ppm += gust + 0.2 * rng.normal()
+    }
+
+    line = fit_line(points, chamber)
+    misses.push((line.slope - 0.05) / line.slope_error)
+  }
+
+  expect 0.85 < (dot(misses, misses) / 300.0).sqrt() < 1.15
 }

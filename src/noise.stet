@@ -12,6 +12,8 @@ const analyzer_variance = air.analyzer_noise_ppm * air.analyzer_noise_ppm
 pub type Noise {
   times: List<F64>,  // Of the readings, in whole seconds.
   gust_covariances: List<F64>,
+  pub readonly residual_variance: F64,
+  likely_wind: F64 = F64.infinity(),
   strongest_wind: F64 = F64.infinity(),  // The most that the residuals could well be hiding.
 }
 
@@ -23,7 +25,12 @@ pub fn Noise.new(
   shapes: [List<F64>],
   residuals: [F64],
 ) -> Noise {
-  var noise = Noise { times, gust_covariances: air.gust_covariances(chamber) }
+  freedom = F64(residuals.size - 1 - shapes.size)
+  var noise = Noise {
+    times,
+    gust_covariances: air.gust_covariances(chamber),
+    residual_variance: residual_variance(residuals, freedom),
+  }
 
   // What a wind of 1 would add to the residuals' squares, which is roughly how many separate gusts
   // they show. A fit to few readings takes up nearly all of them.
@@ -32,8 +39,8 @@ pub fn Noise.new(
     - shapes.sum(shape => noise.gust_variance(shape))
   if not (gusts_shown > 0.0) { return noise }
 
-  freedom = F64(residuals.size - 1 - shapes.size)
   excess = max(sum_of_squares(residuals) - analyzer_variance * freedom, 0.0)
+  noise.likely_wind = excess / gusts_shown
 
   // By chance, the analyzer and the gusts may each have been a standard deviation quieter than
   // usual.
@@ -42,15 +49,20 @@ pub fn Noise.new(
   noise
 }
 
-// How far the strongest wind could take the fitted multiple of this shape.
+// The standard error of the fitted multiple of this shape.
+pub fn Noise.error(self, shape: [F64]) -> F64 { @error_in_wind(shape, @likely_wind) }
+
+// How far the strongest wind could take that multiple.
 pub fn Noise.margin(self, shape: [F64]) -> F64 {
   max_chance_errors * @error_in_wind(shape, @strongest_wind)
 }
 
+// A curve of the wrong shape can leave residuals that are more alike than any wind makes them, so
+// their own variance is the least that's allowed for.
 fn Noise.error_in_wind(self, shape: [F64], wind: F64) -> F64 {
   squares = sum_of_squares(shape)
   if not (squares > 0.0) { return F64.infinity() }
-  ((analyzer_variance + wind * @gust_variance(shape)) / squares).sqrt()
+  (max(analyzer_variance + wind * @gust_variance(shape), @residual_variance) / squares).sqrt()
 }
 
 // The variance that a wind of 1 gives the readings along this shape. It nears 1 for a long, smooth
@@ -69,6 +81,17 @@ fn Noise.gust_variance(self, shape: [F64]) -> F64 {
   }
 
   total / sum_of_squares(shape)
+}
+
+// Neighboring residuals that are alike are worth less than independent ones, so their variance is
+// raised to match.
+fn residual_variance(residuals: [F64], freedom: F64) -> F64 {
+  squares = sum_of_squares(residuals)
+  if squares == 0.0 { return 0.0 }
+  var products = 0.0
+  for at in 1..residuals.size { products += residuals[at] * residuals[at - 1] }
+  likeness = max(products / squares, 0.0)
+  squares / freedom * (1.0 + likeness) / (1.0 - likeness)
 }
 
 fn sum_of_squares(values: [F64]) -> F64 { values.sum(value => value * value) }

@@ -13,7 +13,7 @@ test "gusts move a long run of readings by their whole size, and a lone reading 
   expect noise_of(1_000, 0.0).gust_variance(ramp(1_000)).is_near(1.0, 0.01)
 
   // The analyzer keeps two thirds of its air each second, which leaves a fifth of the variance.
-  lone = Noise { times: [13.0, 200.0], gust_covariances: air.gust_covariances(short_tube) }
+  lone = Noise { ..noise_of(10, 0.0), times: [13.0, 200.0] }
   expect lone.gust_variance([-1.0, 1.0]).is_near(0.2, 0.01)
 }
 
@@ -31,4 +31,11 @@ test "a shape that the readings don't have can't be bounded" {
   flat = List.filled(10, 0.0)
   expect noise_of(10, 0.2).margin(flat) == F64.infinity()
   expect Noise(short_tube, times_from(13, 10), [flat], flat).margin(ramp(10)) == F64.infinity()
+}
+
+test "the scatter allows for the three numbers that were fitted" {
+  residuals = [1.0, -1.0, 1.0, -1.0, 1.0, -1.0, 1.0, -1.0, 1.0, -1.0]
+  bow = ramp(10).map(x => x * x - 8.25)
+  expect Noise(short_tube, times_from(13, 10), [ramp(10), bow], residuals).residual_variance
+    == 10.0 / 7.0
 }

@@ -8,9 +8,6 @@ import ./site { Chamber, ChamberIndex, Site }
 // In percent of the chamber's air per minute. The soil alone accounts for about 2.
 const max_tight_loss = 10.0
 
-// A loss has to be this many standard errors above zero before it's called a leak.
-const leak_certainty = 3.0
-
 // The largest standard error that a good fit may have, as a share of its flux.
 const max_relative_error = 0.03
 
@@ -41,7 +38,7 @@ const max_faint_doubt = 0.1
 pub type Flag =
   | few    // There were too few samples to fit.
   | leak   // The rise leveled off faster than the soil can explain.
-  | poor   // The samples don't pin the rate down.
+  | poor   // The samples don't pin the rate down, or can't tell whether there's a leak.
   | faint  // The rise is too small for a curve, but a straight line fits it well.
 
 // A flux is in µmol per m² per second, and a loss in percent of the chamber's air per minute.
@@ -51,7 +48,7 @@ pub data Rate {
   flux_doubt: F64,   // How far off it may be because the curve has the wrong start or shape.
   flux_margin: F64,  // How far off it may be because of gusts that the readings could be hiding.
   loss: F64,
-  loss_error: F64,
+  loss_margin: F64,
   r_squared: F64,
   lowest_ppm: F64,  // Of the readings that it was fitted to.
 }
@@ -133,7 +130,7 @@ fn to_rate(found: Fit, points: [Point], rise_per_flux: F64) -> Rate {
     flux_doubt: found.slope_doubt(points, air.outdoor_ppm) / rise_per_flux,
     flux_margin: found.slope_margin / rise_per_flux,
     loss: found.loss * 60.0 * 100.0,
-    loss_error: found.loss_error * 60.0 * 100.0,
+    loss_margin: found.loss_margin * 60.0 * 100.0,
     r_squared: found.r_squared,
     lowest_ppm: points.map(point => point.ppm).min() else panic("a fit has points"),
   }
@@ -158,13 +155,14 @@ pub fn Outcome.flags(self) -> List<Flag> {
   claim result.has(:leak)
     == (@rate is some(rate)
       and rate.loss > 10.0
-      and rate.loss > 3.0 * rate.loss_error
+      and rate.loss > rate.loss_margin
       and rate.lowest_ppm >= 10.0)
   claim (result.has(:poor) or result.has(:faint))
     == (@rate is some(rate)
       and not (rate.flux_error < 0.03 * rate.flux.abs()
         and rate.flux_doubt < 0.05 * rate.flux.abs()
         and rate.flux_margin < 0.09 * rate.flux.abs()
+        and (rate.loss <= 10.0 or rate.loss > rate.loss_margin)
         and rate.lowest_ppm >= 10.0))
   claim result.has(:faint)
     == ((result.has(:poor) or result.has(:faint))
@@ -176,6 +174,9 @@ pub fn Outcome.flags(self) -> List<Flag> {
       and (line.start_ppm - 420.0).abs() < 0.3
       and (line.flux_doubt < 0.1 or line.chamber_height_cm > 100.0))
   claim if result.has(:faint) { result.size == 1 }
+
+  // However unsure the readings are, a chamber that seems to leak never passes for a sound one.
+  claim if @rate is some(rate) and rate.loss > 10.0 { not result.is_empty() }
 
   rate = @rate else return [:few]
   if @faint_rate() is not none { return [:faint] }
@@ -216,12 +217,14 @@ fn LineRate.is_faint(self) -> Bool {
 
 fn Rate.is_only_poor(self) -> Bool { @is_poor() and not @is_leaking() }
 
-fn Rate.is_poor(self) -> Bool { not (@has_co2_left() and @is_precise()) }
+fn Rate.is_poor(self) -> Bool { not (@has_co2_left() and @is_precise() and @settles_leak()) }
+
+fn Rate.settles_leak(self) -> Bool { @loss <= max_tight_loss or @is_leaking() }
 
 fn Rate.has_co2_left(self) -> Bool { @lowest_ppm >= empty_ppm }
 
 fn Rate.is_leaking(self) -> Bool {
-  @has_co2_left() and @loss > max_tight_loss and @loss > leak_certainty * @loss_error
+  @has_co2_left() and @loss > max_tight_loss and @loss > @loss_margin
 }
 
 // A flat trace never passes, since still soil can't be told from a chamber with a gaping leak.

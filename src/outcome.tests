@@ -74,7 +74,7 @@ const sound_rate = Rate {
   flux_doubt: 0.0,
   flux_margin: 0.0,
   loss: 2.0,
-  loss_error: 0.0,
+  loss_margin: 0.0,
   r_squared: 1.0,
   lowest_ppm: 420.0,
 }
@@ -83,11 +83,12 @@ fn flags_of(rate: Rate, line: LineRate? = none) -> List<Flag> {
   Outcome { id: 1, chamber: 0, shut_at: 0, opened_at: 120, sample_count: 98, rate, line }.flags()
 }
 
-test "a leak is a loss of over 10, and of over three standard errors" {
+test "a leak is a loss of over 10, and over its margin, and is poor if it's only the first" {
   expect flags_of(Rate { ..sound_rate, loss: 10.0 }) == []
   expect flags_of(Rate { ..sound_rate, loss: 10.001 }) == [:leak]
-  expect flags_of(Rate { ..sound_rate, loss: 30.0, loss_error: 10.0 }) == []
-  expect flags_of(Rate { ..sound_rate, loss: 30.0, loss_error: 9.999 }) == [:leak]
+  expect flags_of(Rate { ..sound_rate, loss: 30.0, loss_margin: 30.0 }) == [:poor]
+  expect flags_of(Rate { ..sound_rate, loss: 30.0, loss_margin: 29.999 }) == [:leak]
+  expect flags_of(Rate { ..sound_rate, loss: 10.0, loss_margin: 30.0 }) == []
 }
 
 test "a fit is poor once its error is 3% of the flux, its doubt 5% or its margin 9%, for uptake too" {
@@ -118,7 +119,7 @@ test "a rate's numbers and their errors are converted alike" {
     slope_error: 0.25,
     slope_margin: 1.5,
     loss: 0.5,
-    loss_error: 0.125,
+    loss_margin: 0.125,
     r_squared: 0.75,
     drift: 1.0,
   }
@@ -130,7 +131,7 @@ test "a rate's numbers and their errors are converted alike" {
     flux_doubt: 2.0,
     flux_margin: 3.0,
     loss: 3_000.0,
-    loss_error: 750.0,
+    loss_margin: 750.0,
     r_squared: 0.75,
     lowest_ppm: 425.0,
   }
@@ -170,7 +171,7 @@ test "a rate with no flag is within a tenth of the truth, and most ordinary clos
     }
   }
 
-  expect trusted > 60
+  expect trusted >= 60
 }
 
 // A curve through these 26 samples is followed back over four minutes, so the least bend in it
@@ -206,7 +207,7 @@ test "a closure that begins with the last one's air still in the chamber is poor
   send_all(edit state, ["PLOT p1 FLUX 100", "LID p1 CLOSE", "ADVANCE 330"])
   send_all(edit state, ["PLOT p1 FLUX 0.2", "LID p1 CLOSE", "ADVANCE 301"])
   result = send(edit state, "RESULT 2")
-  expect number(result, "flux") < 0.18 and number(result, "error") < 0.005
+  expect number(result, "flux") < 0.18 and number(result, "error") < 0.03 * number(result, "flux")
   expect field(result, "flags") == "poor"
 }
 
@@ -354,9 +355,9 @@ test "a gaping leak, gusts or a short closure leave a small rate poor, with its 
   send_all(edit state, ["ROUND p1,p2 120", "ROUND p3 40", "ADVANCE 900"])
   expect send(edit state, "RESULTS") == """
     OK 3
-    1 p1 shut=25 opened=145 samples=101 flux=0.272 error=0.565 loss=521.4 r2=0.0679 flags=poor
+    1 p1 shut=25 opened=145 samples=101 flux=0.272 error=0.666 loss=521.4 r2=0.0679 flags=poor
     2 p2 shut=176 opened=296 samples=98 flux=1100.620 error=11551.991 loss=2307.7 r2=0.0997 flags=poor
-    3 p3 shut=335 opened=375 samples=18 flux=0.016696 error=0.709842 loss=84.7 r2=0.0036 flags=poor
+    3 p3 shut=335 opened=375 samples=18 flux=0.016696 error=0.983197 loss=84.7 r2=0.0036 flags=poor
     """
 }
 

@@ -8,7 +8,7 @@ fn shown(flux: F64, flux_error: F64) -> Text {
     flux_doubt: 0.0,
     flux_margin: 0.0,
     loss: 2.0,
-    loss_error: 0.0,
+    loss_margin: 0.0,
     r_squared: 1.0,
     lowest_ppm: 420.0,
   }

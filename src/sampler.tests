@@ -61,7 +61,7 @@ test "an extension gives a short closure the time for a good rate" {
   expect send(edit state, "LID p1 EXTEND 75") == "OK 150"
   send_all(edit state, ["ADVANCE 200"])
   expect send(edit state, "RESULTS")
-    == "OK 1\n1 p1 shut=30 opened=150 samples=101 flux=2.002 error=0.015 loss=1.8 r2=0.9998 flags=-"
+    == "OK 1\n1 p1 shut=30 opened=150 samples=101 flux=2.002 error=0.018 loss=1.8 r2=0.9998 flags=-"
 }
 
 test "a closure can be extended again until its lid opens, and is aired from then" {
@@ -86,7 +86,7 @@ test "a closure whose lid has opened can't be extended, though its result is pen
   expect send(edit state, "LID p8 EXTEND 30") == "ERR open"
   send_all(edit state, ["ADVANCE 200"])
   expect send(edit state, "RESULT 1")
-    == "OK 1 p8 shut=0 opened=100 samples=73 flux=5.483 error=0.027 loss=1.5 r2=1.0000 flags=-"
+    == "OK 1 p8 shut=0 opened=100 samples=73 flux=5.483 error=0.034 loss=1.5 r2=1.0000 flags=-"
 }
 
 test "an extended lid can be opened at once, and an extension doesn't shut it again" {

@@ -19,7 +19,7 @@ fn result_of(kind: Kind, flux: F64, shut_at: Int) -> Outcome {
     flux_doubt: 0.0,
     flux_margin: 0.0,
     loss: 2.0,
-    loss_error: 0.0,
+    loss_margin: 0.0,
     r_squared: 1.0,
     lowest_ppm: 420.0,
   }
