@@ -10,7 +10,7 @@ const analyzer_variance = air.analyzer_noise_ppm * air.analyzer_noise_ppm
 
 // A wind is given as the variance of its gusts, and is infinite if the readings set no bound on it.
 pub type Noise {
-  times: List<F64>,  // Of the readings, in whole seconds.
+  times: List<Int>,  // Of the readings, in seconds.
   gust_covariances: List<F64>,
   pub readonly residual_variance: F64,
   likely_wind: F64 = F64.infinity(),
@@ -19,15 +19,10 @@ pub type Noise {
 
 // The fit took a level and each of `shapes` out of the readings. The shapes have to be centered,
 // and orthogonal to each other.
-pub fn Noise.new(
-  chamber: Chamber,
-  take times: List<F64>,
-  shapes: [List<F64>],
-  residuals: [F64],
-) -> Noise {
+pub fn Noise.new(chamber: Chamber, times: [F64], shapes: [List<F64>], residuals: [F64]) -> Noise {
   freedom = F64(residuals.size - 1 - shapes.size)
   var noise = Noise {
-    times,
+    times: times.map(time => time.to_int() else panic("a reading's time is finite")),
     gust_covariances: air.gust_covariances(chamber),
     residual_variance: residual_variance(residuals, freedom),
   }
@@ -70,14 +65,13 @@ fn Noise.error_in_wind(self, shape: [F64], wind: F64) -> F64 {
 fn Noise.gust_variance(self, shape: [F64]) -> F64 {
   var total = 0.0
   for at, weight in shape {
-    var nearby = weight * @gust_covariances[0]
+    var nearby = 0.0
     for later in at + 1..shape.size {
-      apart = (@times[later] - @times[at]).to_int() else panic("a reading's time is finite")
-      covariance = @gust_covariances.get(apart) else break
-      nearby += 2.0 * shape[later] * covariance
+      covariance = @gust_covariances.get(@times[later] - @times[at]) else break
+      nearby += shape[later] * covariance
     }
 
-    total += weight * nearby
+    total += weight * (weight * @gust_covariances[0] + 2.0 * nearby)
   }
 
   total / sum_of_squares(shape)

@@ -13,7 +13,7 @@ test "gusts move a long run of readings by their whole size, and a lone reading 
   expect noise_of(1_000, 0.0).gust_variance(ramp(1_000)).is_near(1.0, 0.01)
 
   // The analyzer keeps two thirds of its air each second, which leaves a fifth of the variance.
-  lone = Noise { ..noise_of(10, 0.0), times: [13.0, 200.0] }
+  lone = Noise { ..noise_of(10, 0.0), times: [13, 200] }
   expect lone.gust_variance([-1.0, 1.0]).is_near(0.2, 0.01)
 }
 
