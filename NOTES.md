@@ -31,6 +31,8 @@ is a rare miss from noise.
 ## Other rules that a user would notice
 - The instrument starts with every lid open, and the pump drawing from the first chamber.
 - Outdoor air has 420 ppm. The plots start with fluxes of 2, 2.5 and so on to 5.5, and then repeat.
+- A leak that the samples can't settle makes a closure `poor` alone, so a small enough rise can still
+  be `faint`, and count in a total.
 - A lid stays open for 30 s between closures, and until its last closure has its result.
 - An `EXTEND` past the lid's limit is refused with `limit`, and isn't cut short. On a lid that isn't
   shut it's `open`, even if its seconds are also over the limit.

@@ -89,8 +89,8 @@ lost its air, in percent a minute, of which the soil accounts for about 2.
 
 | Flag | Meaning |
 |-|-|
-| `leak` | The loss is over 10, and over three of its own standard errors. The rate allows for it |
-| `poor` | The error is 3% of the flux or more, as with gusts, a short closure or hardly any rise. Or the doubt is 5% or more |
+| `leak` | The loss is over 10, and over its own margin (see below). The rate allows for it |
+| `poor` | The error is 3% of the flux or more, as with gusts, a short closure or hardly any rise. Or the doubt is 5% or more, or the margin is 9% or more. Or the loss is over 10, but not over its margin |
 | `faint` | It would be `poor` alone, but a straight line gives a small, sure rate (see below) |
 | `few` | There were under 10 samples, so there's no rate |
 
@@ -103,16 +103,39 @@ when a closure was only seen near its end, or began with the last one's air stil
 Readings that stray from the curve for long stretches raise the doubt too, as when a leak starts or
 stops while the lid is shut.
 
+### Gusts
+A gust lingers in the analyzer for several readings, so it can bend a curve and leave little scatter.
+The wind is judged from the scatter beyond the analyzer's own noise, allowing for how much of it the
+fit took up, and `error` is the standard error in that wind.
+
+A few samples can look calm by chance. So a number's *margin* is three standard errors in the
+strongest wind that the samples could well be hiding. The flux has a second one: how far it is from
+the flux that the samples would give in a tight chamber, plus that flux's margin. The smaller counts.
+
+So a short closure, or one that's seen in part, is usable only if its rise is strong or looks like a
+tight chamber's. Closures near the limits pay for this even in still air. One in four of 60 s on p8 is
+`poor`, and so is any of 120 s on p1 with a flux of 1 and a leak of 40. A longer closure mends that.
+
+Misses remain. These are from steady plots, in setups that were chosen to be misleading:
+
+| Miss | Over 1,000 or more random gusty setups | In the worst that was found |
+|-|-|-|
+| Usable and over 10% off, in a tight chamber | 1 closure in 140,000, or 1 in 25,000 usable ones | 1 closure in 12,000 |
+| The same with a slight leak, seen at its two ends | | 1 closure in 2,000, but 1 in 6 of the few usable ones |
+| `faint` and over 0.1 off, in a tight chamber | None in 500,000 closures, of which 43,000 were faint | None |
+| `leak` in a tight chamber | 1 closure in 4,000 | About 1 in 200 |
+| A curve's flux over three of its `error` off | 1 closure in 200 | About 1 in 17 |
+
 ### Faint rates
 Cold or dry soil gives too small a rise for a curve. So where a closure would be flagged `poor` alone,
 a straight line is fitted to the same samples, by ordinary least squares. The closure is `faint`
 instead if all of these hold:
-- The line's flux is strictly between -1 and 1, and its standard error is under 0.01.
+- The line's flux is strictly between -1 and 1, and its `error`, which allows for gusts, is under 0.01.
 - The residuals' standard deviation is under 0.3 ppm.
 - Followed back to the lid's shutting, the line is less than 0.3 ppm from outdoor air.
-- If the chamber is up to a meter tall, the soil's own loss and three standard errors together can't
-  take the line's flux 0.1 off. This matters for long closures, mostly ones that were seen only in
-  part. A taller chamber's faint rate from such a closure may be far too small.
+- If the chamber is up to a meter tall, the soil's own loss and the line's margin together can't take
+  its flux 0.1 off. This matters for long closures, and for ones that were seen only in part. A taller
+  chamber's faint rate from such a closure may be far too small.
 
 Its result shows the line's flux, error and r2, with `loss=-`. **Such readings can't show a leak, so a
 leaking chamber's faint rate may be far too small.**
@@ -171,9 +194,9 @@ These hold for any sequence of commands and rounds.
   exactly one result. It can be looked up until as many later closures have begun as the server keeps
   results for. That this number is 100,000 is only tested.
 - A result has a rate just when it has 10 samples or more, and its flags follow from its numbers by
-  the limits under "Results". Every closure that would be `poor` alone also gets a straight line,
-  through the same samples. That the numbers are right, and so that a rate with no flag is close to
-  the truth, is only tested.
+  the limits under "Results". One whose fitted loss is over 10 always has a flag. Every closure that
+  would be `poor` alone also gets a straight line, through the same samples. That the numbers are
+  right, and so that a rate with no flag is close to the truth, is only tested.
 - A plot's carbon and covered seconds come from its own usable rates alone, and never from a `poor`,
   `few` or pending closure. Splitting a window at any second gives two whose covered seconds sum to
   the whole's. That the amount of carbon is right, and adds up in the same way, is only tested.
@@ -191,9 +214,15 @@ internal error. That none does is only tested.
   closures. They vary the chambers, weather, fluxes, leaks, gusts and times, what came before, and
   how much of the closure the analyzer missed. The readings are noisy, so this is very likely and not
   certain. It doesn't always hold if a plot's flux or leak changes while its lid is shut: about
-  1 rate in 100 is then further off if it's the leak, and 1 in 250 if it's the flux.
+  1 rate in 170 is then further off if it's the leak, and up to 1 in 250 if it's the flux.
 - A faint rate from a steady plot, in a tight chamber up to a meter tall, is within 0.1 of the true
   flux, over random closures of the same kinds. That too is very likely and not certain.
+- In tight chambers, both of those are also checked on repeats of gusty closures that are short, follow
+  a long one or are seen only at their two ends. So is how seldom such a chamber is called leaky, or a
+  flux is three errors off. "Gusts" has the numbers.
+- On the built-in site, at least 98% of 120 s closures are usable in still air, as are those of p1 back
+  to back or at a flux of 0.3, p2 with a leak of 40, and 300 s on p1 in a wind of 1.
+- By default, a total covers all the time between usable rates that are up to seven hours apart.
 - A total agrees with one that's added up a second at a time. If results have been forgotten, it's
   either refused or the same as if they hadn't been.
 - `TOTAL *` takes under a second on 64 chambers and 100,000 results.
@@ -201,5 +230,5 @@ internal error. That none does is only tested.
 
 `stet prove` checks the proofs, and `stet test --scripts` runs the tests. For a longer search for a
 wrong rate, run test/trust.py with `PROGRAM` set to the built server, a free `PORT` and `SITES=1000`.
-Expect it to find some: noise takes about one steady rate in 50,000 just past 10%.
-test/faint.py searches the faint rates in the same way.
+test/faint.py searches the faint rates in the same way, and test/gusts.py, with `SETUPS=2000`, the
+setups where gusts mislead most. Expect a long search to find a few.

@@ -39,7 +39,7 @@ pub data Fit {
   loss_margin: F64,
   r_squared: F64,
 
-  // How many times larger the errors would be if they were judged by whole stretches of points.
+  // How many times larger the scatter is if it's judged by whole stretches of points.
   // It's about 1 if the curve has the right shape.
   drift: F64,
 }
