@@ -120,11 +120,11 @@ Misses remain. These are from steady plots, in setups that were chosen to be mis
 
 | Miss | Over 1,000 or more random gusty setups | In the worst that was found |
 |-|-|-|
-| Usable and over 10% off, in a tight chamber | 1 closure in 140,000, or 1 in 25,000 usable ones | 1 closure in 12,000 |
+| Usable and over 10% off, in a tight chamber | 1 closure in 140,000, or 1 in 25,000 usable ones | About 1 closure in 5,000 |
 | The same with a slight leak, seen at its two ends | | 1 closure in 2,000, but 1 in 6 of the few usable ones |
 | `faint` and over 0.1 off, in a tight chamber | None in 500,000 closures, of which 43,000 were faint | None |
 | `leak` in a tight chamber | 1 closure in 4,000 | About 1 in 200 |
-| A curve's flux over three of its `error` off | 1 closure in 200 | About 1 in 17 |
+| A curve's flux over three of its `error` off, in a tight chamber | 1 closure in 200 | About 1 in 17 |
 
 ### Faint rates
 Cold or dry soil gives too small a rise for a curve. So where a closure would be flagged `poor` alone,
