@@ -62,6 +62,11 @@ one, also closes the connection. Times are in the instrument's seconds, from its
 | `PLOT name WIND x` | Sets the size of its gusts, from 0 to 100 ppm |
 | `ADVANCE seconds` | At speed 0, plays up to a day |
 
+### Rounds that wait
+One round runs at a time, so one can keep another waiting. A repeating round that's kept waiting past
+its next start, or overruns it, is due again as soon as it ends. It doesn't make up the starts that it
+missed, and **it stays off its old timetable**, since its period is then counted from that time.
+
 ### Extending a closure
 `EXTEND` takes 1 to 3600 seconds, counted from when the lid was going to open, and may be given more
 than once. The closure keeps its id. Its result, its samples and the airing afterwards are as if it had
@@ -138,7 +143,8 @@ instead if all of these hold:
   chamber's faint rate from such a closure may be far too small.
 
 Its result shows the line's flux, error and r2, with `loss=-`. **Such readings can't show a leak, so a
-leaking chamber's faint rate may be far too small.**
+leaking chamber's faint rate may be far too small.** That includes a closure whose loss was over 10
+but not over its margin, since that one would be `poor` alone.
 
 ## Totals
 `TOTAL` gives a line for each plot, in the order named. Its options may come in any order, and are 0,
@@ -159,8 +165,12 @@ last. FROM and TO cut those lines, so a rate outside the window can contribute.
 | `mean` | The flux averaged over them, or `-` if there are none |
 | `carbon` | Their total in grams per m², at 12.011 g/mol, or `-`. It's negative for uptake |
 
-Once `RESULTS` no longer starts at 1, a total is refused with `forgotten` unless FROM is at least GAP
-after the shutting of the first closure that it lists.
+**A total counts the time across `poor` closures as covered,** if the usable rates on either side are
+at most GAP apart. Whatever the soil did meanwhile is missed, and only `skipped` hints at it. Nor does
+a total show how many of its rates were `faint`.
+
+The latest 100,000 results are kept. Once `RESULTS` no longer starts at 1, a total is refused with
+`forgotten` unless FROM is at least GAP after the shutting of the first closure that it lists.
 
 ## Your own site
 There are eight built-in chambers, p1 to p8. `--site FILE` replaces them with up to 64:

@@ -492,7 +492,7 @@ test "short closures of a strong flux in still air mostly have no flag" {
   expect send(edit state, "RESULTS").count("flags=-") >= 90
 }
 
-// The owner chose to keep these, from among the points in REVIEWS.md.
+// Flags come from readings alone, and these readings look sound. README.md warns of each.
 test "a plot that changes under its lid, or a faint one that leaks, can still give a usable rate" {
   (requests, flux, flags) = each(
     ("ADVANCE 30,LID p1 CLOSE 120,ADVANCE 40,PLOT p1 LEAK 20,ADVANCE 200", "2.211", "leak"),
