@@ -50,6 +50,20 @@ test "a line that isn't a command closes the connection, and bad arguments don't
   })
 }
 
+test "a line may end in a carriage return, but an empty one or small letters are no command" {
+  with_server(() => {
+    status = write_bytes("a", "STATUS\r\n", 1s)
+    expect status.bytes() == "OK time=0 valve=p1 pump=on air=stale ppm=420.000 round=-\n"
+    expect not status.is_closed()
+
+    for (connection, line) in [("a", "status\n"), ("b", "\n")] {
+      reply = write_bytes(connection, line, 1s)
+      expect reply.bytes() == "ERR unknown there's no such command\n"
+      expect reply.is_closed()
+    }
+  })
+}
+
 test "an extension that's refused leaves the connection open, and begins no closure" {
   with_server(() => {
     for (line, rejection) in [

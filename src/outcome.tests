@@ -527,3 +527,30 @@ test "mild gusts don't get a tight chamber called leaky" {
   expect number(result, "flux").is_near(5.5, 3.0 * number(result, "error"))
   expect not field(result_after(demo_state(), long_then_short, id: 2), "flags").contains("leak")
 }
+
+test "mild gusts can leave a rate poor, faint or with no flag" {
+  var state = demo_state()
+  send_all(edit state, ["PLOT p1 WIND 1", "PLOT p8 WIND 1", "PLOT p4 FLUX 0.3", "PLOT p4 WIND 0.3"])
+  send_all(edit state, ["ROUND p1,p4,p8 120", "ADVANCE 1000"])
+  expect send(edit state, "RESULTS") == """
+    OK 3
+    1 p1 shut=25 opened=145 samples=101 flux=1.958 error=0.085 loss=0.0 r2=0.9984 flags=poor
+    2 p4 shut=186 opened=306 samples=98 flux=0.290 error=0.007 loss=- r2=0.9790 flags=faint
+    3 p8 shut=389 opened=509 samples=98 flux=5.504 error=0.110 loss=1.9 r2=0.9998 flags=-
+    """
+}
+
+test "a faint plot's slight leak goes unseen, and a longer closure mends a small, leaking one's poor" {
+  var state = demo_state()
+  send_all(edit state, ["PLOT p1 FLUX 0.3", "PLOT p1 LEAK 15", "PLOT p2 FLUX 1", "PLOT p2 LEAK 40"])
+  send_all(edit state, ["ROUND p1,p2 120", "ROUND p2 300", "ADVANCE 1000"])
+  expect send(edit state, "RESULTS") == """
+    OK 3
+    1 p1 shut=25 opened=145 samples=101 flux=0.253 error=0.004 loss=- r2=0.9868 flags=faint
+    2 p2 shut=176 opened=296 samples=98 flux=0.959 error=0.026 loss=38.4 r2=0.9972 flags=leak,poor
+    3 p2 shut=326 opened=626 samples=278 flux=0.995 error=0.011 loss=41.6 r2=0.9987 flags=leak
+    """
+  totals = send(edit state, "TOTAL p1,p2").lines()
+  expect totals[1].starts_with("p1 used=1 skipped=0 ")
+  expect totals[2].starts_with("p2 used=1 skipped=1 ")
+}

@@ -49,6 +49,26 @@ test "rounds that overrun take turns, and a plot is aired between its closures" 
   expect visits(edit state) == ["p1@25", "p1@115", "p2@207", "p1@296", "p1@386"]
 }
 
+test "of two rounds that are due in the same second, the one that was scheduled first runs first" {
+  var state = demo_state()
+  send_all(edit state, ["ROUND p3,p1 60 EVERY 600", "ROUND p2 60", "ADVANCE 10"])
+  expect send(edit state, "ROUNDS") == """
+    OK 2
+    1 p3,p1 seconds=60 state=running due=0 every=600 left=-
+    2 p2 seconds=60 state=due due=0 every=0 left=1
+    """
+  send_all(edit state, ["ADVANCE 490"])
+  expect visits(edit state) == ["p3@35", "p1@128", "p2@220"]
+}
+
+test "a round that's kept waiting past its next start stays off its old timetable" {
+  var state = demo_state()
+  send_all(edit state, ["ROUND p1 120 EVERY 600", "ADVANCE 700", "ROUND * 300", "ADVANCE 5000"])
+  expect visits(edit state)[10..] == ["p1@3649", "p1@3799", "p1@4370", "p1@4970", "p1@5570"]
+  expect send(edit state, "ROUNDS")
+    == "OK 1\n1 p1 seconds=120 state=waiting due=6170 every=600 left=-"
+}
+
 test "a running round has the valves and the pump, but anyone may open its lid" {
   var state = demo_state()
   send_all(edit state, ["ROUND p1,p2 200", "ADVANCE 100"])

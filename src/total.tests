@@ -229,6 +229,25 @@ test "a total with wrong names or options is refused" {
   expect send(edit state, request) == "ERR {reason}"
 }
 
+test "a total's options are checked before its names" {
+  var state = demo_state()
+  expect send(edit state, "TOTAL p9 {each("GAP 0", "FROM 1")}") == "ERR bad"
+  expect send(edit state, "TOTAL p1,p1,p9") == "ERR chamber"
+}
+
+test "an uptake that rounds to zero has no minus sign" {
+  var state = demo_state()
+  send_all(edit state, [
+    "PLOT p1 FLUX -0.02",
+    "ROUND p1 120 IN 100 EVERY 1000 TIMES 2",
+    "ADVANCE 2000",
+  ])
+  expect send(edit state, "TOTAL p1 FROM 600 TO 601")
+    == "OK 1\np1 used=0 skipped=0 covered=1 mean=-0.015128 carbon=0.000000"
+  expect send(edit state, "TOTAL p1")
+    == "OK 1\np1 used=2 skipped=0 covered=1000 mean=-0.015129 carbon=-0.000182"
+}
+
 test "an empty window covers nothing" {
   var state = demo_state()
   time = each(10, Int.max_value())
