@@ -4,18 +4,9 @@ import ./rejection { Rejection }
 import ./rounds { RoundId, Times, Timing, Wait }
 import ./sampler { ClosureId }
 import ./site { LidSeconds }
-import ./total { Gap, Time }
-
-// Seven hours, so that a six-hourly round can be held up without leaving a gap in its total.
-const default_max_gap = 25_200
+import ./total { Gap, WindowOptions }
 
 pub type AdvanceSeconds = Int where 1 <= it <= 86_400
-
-pub data TotalOptions {
-  from: Time,
-  to: Time?,  // With none, it's the time when the query runs.
-  max_gap: Gap,
-}
 
 pub type Request = query(Query) | command(Command)
 
@@ -27,7 +18,7 @@ pub type Query =
   | results(after: ClosureId)
   | samples(ClosureId)
   | rounds
-  | total(chambers: Text, options: TotalOptions)
+  | total(chambers: Text, options: WindowOptions)
 
 pub type Command =
   | open_valve(chamber: Text)
@@ -70,7 +61,7 @@ pub fn parse(line: [u8]) -> Request {
     ["RESULTS"] => :query(:results(0))
     ["RESULTS", after] => :query(:results(parse_whole(after)))
     ["SAMPLES", id] => :query(:samples(parse_whole(id)))
-    ["TOTAL", chambers, ..] => :query(:total(chambers, parse_total_options(words[2..])))
+    ["TOTAL", chambers, ..] => :query(:total(chambers, parse_window_options(words[2..])))
     ["ROUND", chambers, seconds, ..] =>
       :command(:schedule(chambers, parse_lid_seconds(seconds), parse_timing(words[3..])))
     ["ROUNDS"] => :query(:rounds)
@@ -103,18 +94,19 @@ fn parse_timing(words: [Str]) -> Timing {
 }
 
 // Reads FROM, TO and GAP, each at most once and in any order.
-fn parse_total_options(words: [Str]) -> TotalOptions {
-  var from: Time? = none, to: Time? = none, max_gap: Gap? = none
+fn parse_window_options(words: [Str]) -> WindowOptions {
+  var options = WindowOptions {}
   for pair in words.chunks(2) {
     match pair {
-      ["FROM", time] if from is none => from = parse_whole(time)
-      ["TO", time] if to is none => to = parse_whole(time)
-      ["GAP", seconds] if max_gap is none => max_gap = in_range(Gap.of(parse_whole(seconds)))
+      ["FROM", time] if options.from is none => options.from = parse_whole(time)
+      ["TO", time] if options.to is none => options.to = parse_whole(time)
+      ["GAP", seconds] if options.max_gap is none =>
+        options.max_gap = in_range(Gap.of(parse_whole(seconds)))
       else => fail Rejection.args
     }
   }
 
-  TotalOptions { from: from else 0, to, max_gap: max_gap else default_max_gap }
+  options
 }
 
 fn parse_whole(word: Str) -> Int { word.parse_digits(10) else fail Rejection.bad }

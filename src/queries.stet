@@ -1,12 +1,12 @@
 // The requests that only read.
 import ./air { Plot }
 import ./outcome { Outcome }
-import ./protocol { Query, TotalOptions }
+import ./protocol { Query }
 import ./rejection { Rejection }
 import ./rounds { Round }
 import ./sampler { ClosureId, Station }
 import ./state { closure_is_accounted_for, State }
-import ./total { Total, Window }
+import ./total { Total, Window, WindowOptions }
 
 const results_per_page = 100
 
@@ -119,11 +119,10 @@ fn why_not_logged(state: State, id: ClosureId) -> Rejection {
   if state.sampler.station_working_on(id) is none { :forgotten } else { :pending }
 }
 
-fn total_lines(state: State, names: Str, options: TotalOptions) -> List<Text> {
-  to = options.to else state.sampler.now
-  if options.from > to { fail Rejection.bad }
+fn total_lines(state: State, names: Str, options: WindowOptions) -> List<Text> {
+  window = Window(options, state.sampler.now)
   chambers = state.site.find_all(names)
-  totals = total.add_up(state, Window { from: options.from, to, max_gap: options.max_gap })
+  totals = total.add_up(state, window)
   chambers.map(index => "{state.site.chambers[index].name} {describe_total(totals[index])}")
 }
 

@@ -13,6 +13,19 @@ pub type Gap = Int where 1 <= it <= 366 * 86_400  // In seconds.
 // It includes `from` and not `to`. Rates that are more than `max_gap` apart aren't joined.
 pub data Window { from: Time, to: Time, max_gap: Gap } where from <= to
 
+// The parts of a window that a request gave.
+pub data WindowOptions { from: Time? = none, to: Time? = none, max_gap: Gap? = none }
+
+// Seven hours, so that a six-hourly round can be held up without leaving a gap in its total.
+const default_max_gap = 25_200
+
+// By default, a window runs from the instrument's start until now.
+pub fn Window.new(options: WindowOptions, now: Time) -> Window {
+  (from, to) = (options.from else 0, options.to else now)
+  if from > to { fail Rejection.bad }
+  Window { from, to, max_gap: options.max_gap else default_max_gap }
+}
+
 // A usable rate, at the time when its lid shut.
 data TimedFlux { at: Int, flux: F64 }
 

@@ -54,7 +54,7 @@ data Visit { pause: Pause, kind: Kind, tenths: Tenths }
 
 fn Visit.flux(self) -> F64 { F64(@tenths) / 10.0 + 0.0123456789 }
 
-// The ticket's rules, a second at a time. Each visit comes with the time when it shut.
+// README.md's rules for a total, a second at a time. Each visit comes with the time when it shut.
 fn expect_model(total: Total, visits: [(Int, Visit)], window: Window) {
   inside = visits.filter(((at, _)) => at >= window.from and at < window.to)
   expect total.used == inside.count(((_, visit)) => visit.kind.is_usable)
