@@ -1,19 +1,14 @@
-// The simulated world: the air under each lid, in each tube and in the analyzer. The rest of the
-// instrument learns about it only through the analyzer's readings. Concentrations are CO2 in ppm,
-// and every rate is per second unless it says otherwise.
+// The simulated world: the air under each lid, in each tube and in the analyzer. Only the world
+// knows each plot's flux, leak and wind, and what its air really holds. Callers can see and set
+// those with PLOT, but the instrument measures from the analyzer's readings, and from what
+// calibration.stet tells it beforehand.
+//
+// Concentrations are CO2 in ppm, and every rate is per second unless it says otherwise.
 import random
-import ./site { Chamber, ChamberIndex, Site }
+import ./calibration { analyzer_noise_ppm, analyzer_turnover, mix, outdoor_ppm, soil_exchange }
+import ./site { ChamberIndex, Site }
 
-pub const outdoor_ppm = 420.0  // The instrument knows this, and checks each fit against it.
 const open_lid_exchange = 0.2  // How fast an open chamber trades air with the outdoors.
-pub const soil_exchange = 0.0003  // Even a tight chamber loses some of its excess into the ground.
-const tube_mixing = 0.02  // The share of a parcel that it trades with each neighbor as it moves.
-pub const analyzer_turnover = 1.0 / 3.0  // The share of its air that each parcel replaces.
-pub const analyzer_noise_ppm = 0.2
-
-// By how many seconds the analyzer's mixing makes it trail a steady rise, which is
-// (1 - turnover) / turnover.
-pub const analyzer_lag = 2
 
 pub type Flux = F64 where -100.0 <= it <= 100.0  // µmol per m² per second. Below 0 is uptake.
 pub type Leak = F64 where 0.0 <= it <= 1_000.0   // Percent of a shut chamber's air per minute.
@@ -59,36 +54,6 @@ fn Plot.pump(edit self, gust: F64) -> F64 {
   mix(edit @tube)
   @tally = proof_only(Tally { ..@tally, parcels_drawn: @tally.parcels_drawn + 1 })
   arriving
-}
-
-fn mix(edit parcels: [F64]) {
-  var from_previous = 0.0
-  for at in 0..parcels.size {
-    to_next = if at + 1 < parcels.size {
-      tube_mixing * (parcels[at] - parcels[at + 1])
-    } else {
-      0.0
-    }
-
-    parcels[at] += from_previous - to_next
-    from_previous = to_next
-  }
-}
-
-// By this many seconds after a gust, the analyzer has next to nothing left of it.
-const gust_seconds = 24
-
-// The covariance that a wind of 1 gives two readings, by how many seconds apart they are. The
-// instrument knows this, since it depends only on the tube and the analyzer.
-pub fn gust_covariances(chamber: Chamber) -> List<F64> {
-  var covariances = List.filled_by(2 * gust_seconds + 1, at => {
-    kept = (1.0 - analyzer_turnover).powi((at - gust_seconds).abs())
-    kept * analyzer_turnover / (2.0 - analyzer_turnover)
-  })
-
-  // The air of each of the two readings was mixed in every second that it spent in the tube.
-  for _ in 0..2 * chamber.delay() { mix(edit covariances) }
-  covariances.split_off(gust_seconds)
 }
 
 pub type Air {

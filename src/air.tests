@@ -1,3 +1,4 @@
+import ./calibration { analyzer_lag, gust_covariances }
 import ./caller { demo_state, number, send, send_all }
 import ./feed
 import ./sampler { Sampler }

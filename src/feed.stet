@@ -1,5 +1,5 @@
 // Keeps track of whose air is in the analyzer, from what the valves and the pump have done.
-import ./air
+import ./calibration
 import ./site { Chamber, ChamberIndex }
 
 // After a tube's old air has been pumped out, it takes this long to flush the analyzer down to less
@@ -46,8 +46,8 @@ pub fn Feed.has_cleared(self, source: Chamber) -> Bool {
 
   extra_seconds = @seconds - clearing_seconds(source)
   if extra_seconds < 0 { return false }
-  share_left = share_left_by_flush * (1.0 - air.analyzer_turnover).powi(extra_seconds)
-  share_left * F64(@highest_ppb - @lowest_ppb) / 1_000.0 < air.analyzer_noise_ppm
+  share_left = share_left_by_flush * (1.0 - calibration.analyzer_turnover).powi(extra_seconds)
+  share_left * F64(@highest_ppb - @lowest_ppb) / 1_000.0 < calibration.analyzer_noise_ppm
 }
 
 // Records one second, at the end of which the analyzer read `ppb`.

@@ -3,7 +3,7 @@
 //     ppm(t) = start + slope * (1 - exp(-loss * t)) / loss
 //
 // where `slope` is the rise at the moment that the lid shut, before any loss could slow it.
-import ./air
+import ./calibration
 import ./noise { Noise }
 import ./site { Chamber }
 
@@ -65,7 +65,7 @@ pub fn fit_rise(points: [Point], chamber: Chamber) -> Fit? {
 
   // In a tight chamber the loss is known, which pins the slope down far better. A slope that's
   // close to that one doesn't rest on how the curve bends, which is what gusts can fake.
-  tight_shape = centered_shape(points, air.soil_exchange)
+  tight_shape = centered_shape(points, calibration.soil_exchange)
   (tight_slope, _) = regress(rise, tight_shape)
   tight_margin = (slope - tight_slope).abs() + noise.margin(tight_shape)
   Fit {

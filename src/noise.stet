@@ -1,12 +1,12 @@
 // Judges how far noise may have taken a fit. The analyzer's own noise is known, and so is how a
 // gust lingers in the readings. Only the wind has to be judged, from what the fit left unexplained.
-import ./air
+import ./calibration
 import ./site { Chamber }
 
 // Noise alone seldom takes a fitted number further off than this many standard errors.
 const max_chance_errors = 3.0
 
-const analyzer_variance = air.analyzer_noise_ppm * air.analyzer_noise_ppm
+const analyzer_variance = calibration.analyzer_noise_ppm * calibration.analyzer_noise_ppm
 
 // A wind is given as the variance of its gusts, and is infinite if the readings set no bound on it.
 pub type Noise {
@@ -23,7 +23,7 @@ pub fn Noise.new(chamber: Chamber, times: [F64], shapes: [List<F64>], residuals:
   freedom = F64(residuals.size - 1 - shapes.size)
   var noise = Noise {
     times: times.map(time => time.to_int() else panic("a reading's time is finite")),
-    gust_covariances: air.gust_covariances(chamber),
+    gust_covariances: calibration.gust_covariances(chamber),
     residual_variance: residual_variance(residuals, freedom),
   }
 

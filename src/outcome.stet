@@ -1,5 +1,5 @@
 // Turns a complete closure into its result: a rate of emission, and what's doubtful about it.
-import ./air
+import ./calibration
 import ./feed { Second }
 import ./fit { Fit, Line, Point }
 import ./sampler { is_clean, Closure, ClosureId }
@@ -98,7 +98,7 @@ pub fn assess(closure: Closure, site: Site, history: ProofOnly<List<Second>>) ->
   chamber = site.chambers[closure.chamber]
 
   // Each reading is moved back to the time when the chamber held that air.
-  first_arrival = closure.shut_at + chamber.delay() + air.analyzer_lag
+  first_arrival = closure.shut_at + chamber.delay() + calibration.analyzer_lag
   points = closure.samples.map(sample => Point {
     seconds: F64(sample.at - first_arrival),
     ppm: F64(sample.ppb) / 1_000.0,
@@ -127,7 +127,7 @@ fn to_rate(found: Fit, points: [Point], rise_per_flux: F64) -> Rate {
   Rate {
     flux: found.slope / rise_per_flux,
     flux_error: found.slope_error / rise_per_flux,
-    flux_doubt: found.slope_doubt(points, air.outdoor_ppm) / rise_per_flux,
+    flux_doubt: found.slope_doubt(points, calibration.outdoor_ppm) / rise_per_flux,
     flux_margin: found.slope_margin / rise_per_flux,
     loss: found.loss * 60.0 * 100.0,
     loss_margin: found.loss_margin * 60.0 * 100.0,
@@ -141,7 +141,7 @@ fn to_line_rate(found: Line, points: [Point], site: Site, chamber: Chamber) -> L
   LineRate {
     flux: found.slope / rise_per_flux,
     flux_error: found.slope_error / rise_per_flux,
-    flux_doubt: found.slope_doubt(points, air.soil_exchange) / rise_per_flux,
+    flux_doubt: found.slope_doubt(points, calibration.soil_exchange) / rise_per_flux,
     r_squared: found.r_squared,
     scatter_ppm: found.scatter,
     start_ppm: found.start,
@@ -211,7 +211,7 @@ fn LineRate.is_faint(self) -> Bool {
   @flux.abs() < max_faint_flux
     and @flux_error < max_faint_error
     and @scatter_ppm < max_faint_scatter_ppm
-    and (@start_ppm - air.outdoor_ppm).abs() < max_faint_offset_ppm
+    and (@start_ppm - calibration.outdoor_ppm).abs() < max_faint_offset_ppm
     and (@flux_doubt < max_faint_doubt or @chamber_height_cm > max_promised_height_cm)
 }
 
