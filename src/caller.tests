@@ -1,11 +1,17 @@
 // Helpers for tests that speak the protocol to a State, with no network.
 import ./commands
+import ./logbook { Capacity }
 import ./protocol
 import ./queries
-import ./site
+import ./sampler { ClosureId }
+import ./site { Chamber, Site }
 import ./state { State }
 
-pub fn demo_state() -> State { State(site.demo(), has_manual_clock: true) }
+pub fn demo_state(capacity: Capacity = Capacity {}) -> State {
+  State(site.demo(), has_manual_clock: true, capacity: capacity)
+}
+
+pub fn state_with(chambers: [Chamber]) -> State { State(Site { chambers }, has_manual_clock: true) }
 
 // Handles a request as talk.stet does, but leaves the explanation out of a rejection.
 pub fn send(edit state: State, line: Str) -> Text {
@@ -27,6 +33,11 @@ pub fn send_all(edit state: State, lines: [Str]) {
   for line in lines {
     expect (line, send(edit state, line).first_bytes(2)) == (line, "OK")
   }
+}
+
+pub fn result_after(take state: State, requests: [Str], id: ClosureId = 1) -> Text {
+  send_all(edit state, requests)
+  send(edit state, "RESULT {id}")
 }
 
 // The value of a `key=value` word in a reply.

@@ -1,6 +1,4 @@
-import ./caller { demo_state, field, number, send, send_all }
-import ./site
-import ./state { State }
+import ./caller { demo_state, field, number, result_after, send, send_all }
 
 test "a closure is pending until its last air has come down the tube" {
   var state = demo_state()
@@ -41,9 +39,8 @@ test "closures that are complete in the same second each get their own result" {
 }
 
 test "a result can have two flags" {
-  var state = demo_state()
-  send_all(edit state, ["PLOT p1 LEAK 100", "PLOT p1 WIND 2", "LID p1 CLOSE", "ADVANCE 301"])
-  expect field(send(edit state, "RESULT 1"), "flags") == "leak,poor"
+  requests = ["PLOT p1 LEAK 100", "PLOT p1 WIND 2", "LID p1 CLOSE", "ADVANCE 301"]
+  expect field(result_after(demo_state(), requests), "flags") == "leak,poor"
 }
 
 test "the samples of the latest 500 closures are kept, each under its own id" {
@@ -59,8 +56,7 @@ test "the samples of the latest 500 closures are kept, each under its own id" {
 }
 
 test "results come in pages, and the oldest are forgotten after their samples are" {
-  var state =
-    State(site.demo(), has_manual_clock: true, capacity: Capacity { outcomes: 150, traces: 2 })
+  var state = demo_state(Capacity { outcomes: 150, traces: 2 })
   for _ in 0..160 { send_all(edit state, ["LID p1 CLOSE 1", "ADVANCE 31"]) }
 
   page = send(edit state, "RESULTS").lines()

@@ -1,8 +1,7 @@
 import ./air { Air, Flux, Leak, Wind }
-import ./caller { demo_state, field, number, send, send_all }
+import ./caller { demo_state, field, number, result_after, send, send_all, state_with }
 import ./sampler { Sampler }
 import ./site { LidSeconds, TubeMeters }
-import ./state { State }
 
 data Trial {
   flux: Flux = 3.0,
@@ -193,11 +192,9 @@ test "a closure that's only seen near its end is flagged if its rate is far off"
 }
 
 test "a closure that's seen late has no flag if its samples are enough" {
-  var state = demo_state()
-  send_all(edit state, [
+  result = result_after(demo_state(), [
     "PLOT p2 FLUX 10", "LID p2 CLOSE", "ADVANCE 120", "VALVE p2 OPEN", "ADVANCE 300",
   ])
-  result = send(edit state, "RESULT 1")
   expect field(result, "flags") == "-" and number(result, "flux").is_near(10.0, 0.2)
 }
 
@@ -205,8 +202,7 @@ test "a closure that's seen late has no flag if its samples are enough" {
 test "a closure that begins with the last one's air still in the chamber is poor" {
   var state = demo_state()
   send_all(edit state, ["PLOT p1 FLUX 100", "LID p1 CLOSE", "ADVANCE 330"])
-  send_all(edit state, ["PLOT p1 FLUX 0.2", "LID p1 CLOSE", "ADVANCE 301"])
-  result = send(edit state, "RESULT 2")
+  result = result_after(state, ["PLOT p1 FLUX 0.2", "LID p1 CLOSE", "ADVANCE 301"], id: 2)
   expect number(result, "flux") < 0.18 and number(result, "error") < 0.03 * number(result, "flux")
   expect field(result, "flags") == "poor"
 }
@@ -226,12 +222,8 @@ test "closures of one plot that follow each other as closely as they may have no
 // The analyzer takes turns between two shut chambers. Little of the hot one's air is left at each
 // turn, but it rises just as the faint one's does, so it leaves no scatter.
 test "a faint plot's rate isn't raised by a hot one that shares the analyzer" {
-  chambers = [
-    Chamber { name: "faint", tube_m: 2, lid_limit_s: 3_600 },
-    Chamber { name: "hot", tube_m: 2, lid_limit_s: 3_600 },
-  ]
-
-  var state = State(Site { chambers }, has_manual_clock: true)
+  var state =
+    state_with([Chamber { ..hour_chamber, name: "faint" }, Chamber { ..hour_chamber, name: "hot" }])
   send_all(edit state, [
     "PLOT faint FLUX 0.05",
     "PLOT hot FLUX 100",
@@ -249,16 +241,13 @@ test "a faint plot's rate isn't raised by a hot one that shares the analyzer" {
   if turn == 45 { expect number(result, "flux").is_near(0.05, 0.001) }
 }
 
-fn lone_chamber() -> State {
-  chambers = [Chamber { name: "a", tube_m: 2, lid_limit_s: 3_600 }]
-  State(Site { chambers }, has_manual_clock: true)
-}
+const hour_chamber = Chamber { name: "a", tube_m: 2, lid_limit_s: 3_600 }
 
 // Makes an hour's closure, of which the analyzer sees the start and the end.
-fn result_with_gap(settings: [Str], seen: Int, missed: Int) -> Text {
-  var state = lone_chamber()
+fn result_with_gap(chamber: Chamber, settings: [Str], seen: Int, missed: Int) -> Text {
+  var state = state_with([chamber])
   send_all(edit state, settings)
-  send_all(edit state, [
+  result_after(state, [
     "LID a CLOSE",
     "ADVANCE {seen}",
     "PUMP OFF",
@@ -266,13 +255,13 @@ fn result_with_gap(settings: [Str], seen: Int, missed: Int) -> Text {
     "PUMP ON",
     "ADVANCE 3600",
   ])
-  send(edit state, "RESULT 1")
 }
 
 // The fall stops dead at zero, but if that moment is missed, a leak's curve fits the rest closely.
 test "a chamber whose soil has taken up all its CO2 is poor, and isn't said to leak" {
   (flux, seen) = each((-2.8, 180), (-5.0, 80))
-  expect field(result_with_gap(["PLOT a FLUX {flux}"], seen, missed: 2_820), "flags") == "poor"
+  result = result_with_gap(hour_chamber, ["PLOT a FLUX {flux}"], seen, missed: 2_820)
+  expect field(result, "flags") == "poor"
 }
 
 test "however much the soil takes up, a rate is close or poor, and only a leak is called one" {
@@ -281,7 +270,7 @@ test "however much the soil takes up, a rate is close or poor, and only a leak i
     for (leak, wind) in [(0, 0), (0, 3), (0, 30), (5, 0), (40, 0)] {
       for (seen, missed) in [(30, 3_400), (80, 1_500), (180, 2_800), (400, 2_000), (3_600, 1)] {
         settings = ["PLOT a FLUX {flux}", "PLOT a LEAK {leak}", "PLOT a WIND {wind}"]
-        result = result_with_gap(settings.map(line => line[..]), seen, missed)
+        result = result_with_gap(hour_chamber, settings.map(line => line[..]), seen, missed)
         flags = field(result, "flags")
         if leak < 8 { expect not flags.contains("leak") }
         if flags.contains("poor") { continue }
@@ -295,9 +284,8 @@ test "however much the soil takes up, a rate is close or poor, and only a leak i
 }
 
 test "a faint plot's rate isn't spoiled by rounding" {
-  var state = lone_chamber()
-  send_all(edit state, ["PLOT a FLUX 0.0035", "LID a CLOSE", "ADVANCE 3601"])
-  result = send(edit state, "RESULT 1")
+  result =
+    result_after(state_with([hour_chamber]), ["PLOT a FLUX 0.0035", "LID a CLOSE", "ADVANCE 3601"])
   expect field(result, "flags") == "-"
   expect number(result, "flux").is_near(0.0035, 0.00035)
   expect number(result, "error") > 0.0
@@ -307,8 +295,7 @@ test "a faint plot's rate isn't spoiled by rounding" {
 test "a leaky closure that's seen for one second and then much later has no error that's NaN" {
   for leak in [500, 700, 1_000] {
     for missed in [50, 100, 200] {
-      var state = demo_state()
-      send_all(edit state, [
+      result = result_after(demo_state(), [
         "PLOT p1 FLUX 20",
         "PLOT p1 LEAK {leak}",
         "ADVANCE 25",
@@ -319,7 +306,6 @@ test "a leaky closure that's seen for one second and then much later has no erro
         "PUMP ON",
         "ADVANCE 300",
       ])
-      result = send(edit state, "RESULT 1")
       expect field(result, "error") == "-" or number(result, "error").is_finite()
     }
   }
@@ -337,9 +323,7 @@ test "a leak that stops partway through makes a poor fit" {
 }
 
 test "a blank plot gets a faint rate" {
-  var state = demo_state()
-  send_all(edit state, ["PLOT p1 FLUX 0", "ROUND p1 120", "ADVANCE 200"])
-  result = send(edit state, "RESULT 1")
+  result = result_after(demo_state(), ["PLOT p1 FLUX 0", "ROUND p1 120", "ADVANCE 200"])
   expect field(result, "samples") == "101"
   expect number(result, "flux").is_near(0.0005, 0.001)
   expect number(result, "error").is_near(0.003, 0.001)
@@ -421,35 +405,21 @@ test "a line's flux and its error are converted alike" {
   }
 }
 
-// Makes an hour's closure in a tight chamber, of which the analyzer sees only the two ends.
-fn result_from_ends(flux: F64, volume_ml: site.Milliliters) -> Text {
-  chambers = [Chamber { name: "a", tube_m: 2, volume_ml, area_cm2: 100, lid_limit_s: 3_600 }]
-  var state = State(Site { chambers }, has_manual_clock: true)
-  send_all(edit state, ["PLOT a FLUX {flux}", "LID a CLOSE", "ADVANCE 30", "PUMP OFF"])
-  send_all(edit state, ["ADVANCE 3530", "PUMP ON", "ADVANCE 100"])
-  send(edit state, "RESULT 1")
-}
+const meter_tall = Chamber { ..hour_chamber, volume_ml: 10_000, area_cm2: 100 }
 
 // A line joins the two ends neatly, but the soil has taken back two fifths of the rise.
 test "a line that the soil's own loss takes over 0.1 off is poor, and a smaller one is faint" {
   sign = each(1.0, -1.0)
-  expect field(result_from_ends(sign * 0.5, volume_ml: 10_000), "flags") == "poor"
-  result = result_from_ends(sign * 0.22, volume_ml: 10_000)
-  expect field(result, "flags") == "faint" and number(result, "flux").is_near(sign * 0.22, 0.1)
+  larger = result_with_gap(meter_tall, ["PLOT a FLUX {sign * 0.5}"], seen: 30, missed: 3_530)
+  expect field(larger, "flags") == "poor"
+  smaller = result_with_gap(meter_tall, ["PLOT a FLUX {sign * 0.22}"], seen: 30, missed: 3_530)
+  expect field(smaller, "flags") == "faint" and number(smaller, "flux").is_near(sign * 0.22, 0.1)
 }
 
 test "in a chamber over a meter tall, such a line is faint" {
-  result = result_from_ends(0.5, volume_ml: 10_001)
+  taller = Chamber { ..meter_tall, volume_ml: 10_001 }
+  result = result_with_gap(taller, ["PLOT a FLUX 0.5"], seen: 30, missed: 3_530)
   expect field(result, "flags") == "faint" and number(result, "flux").is_near(0.305, 0.01)
-}
-
-fn result_after(take state: State, requests: [Str], id: ClosureId = 1) -> Text {
-  send_all(edit state, requests)
-  send(edit state, "RESULT {id}")
-}
-
-fn state_with(chamber: Chamber) -> State {
-  State(Site { chambers: [chamber] }, has_manual_clock: true)
 }
 
 fn expect_close_or_poor(result: Str, flux: F64, tolerance: F64) {
@@ -468,7 +438,7 @@ test "a short closure straight after a long one, in mild gusts, is close or poor
 
   chamber = Chamber { name: "a", tube_m: 6, volume_ml: 25_000, area_cm2: 1_000, lid_limit_s: 3_600 }
   result = result_after(
-    state_with(chamber),
+    state_with([chamber]),
     ["ADVANCE 20308", "PLOT a WIND 1", "ROUND a 2400", "ROUND a 180", "ADVANCE 3000"],
     id: 2,
   )
@@ -512,7 +482,7 @@ test "a gusty faint closure that's seen only at its two ends is close or poor" {
     lid_limit_s: 600,
   }
 
-  result = result_after(state_with(chamber), [
+  result = result_after(state_with([chamber]), [
     "ADVANCE 930", "PLOT a FLUX 0.95", "PLOT a WIND 1", "LID a CLOSE 450", "ADVANCE 71", "PUMP OFF",
     "ADVANCE 342", "PUMP ON", "ADVANCE 200",
   ])

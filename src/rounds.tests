@@ -1,4 +1,4 @@
-import ./caller { demo_state, field, number, send, send_all }
+import ./caller { demo_state, field, number, send, send_all, state_with }
 import ./site { Chamber }
 import ./state { State }
 
@@ -109,7 +109,7 @@ test "canceling a round opens the lid that it has got to" {
 
 test "a round has to suit the limit of each of its lids" {
   chambers = [Chamber { name: "a", tube_m: 2 }, Chamber { name: "b", tube_m: 2, lid_limit_s: 60 }]
-  var state = State(Site { chambers }, has_manual_clock: true)
+  var state = state_with(chambers)
   names = each("a,b", "b,a", "*")
   expect send(edit state, "ROUND {names} 61") == "ERR limit"
   send_all(edit state, ["ROUND {names} 60", "ADVANCE 200"])

@@ -1,4 +1,4 @@
-import ./caller { demo_state, field, number, send, send_all }
+import ./caller { demo_state, field, number, result_after, send, send_all, state_with }
 import ./state { State }
 
 fn lid_of_p1(edit state: State) -> Text { field(send(edit state, "CHAMBERS").lines()[1], "lid") }
@@ -15,12 +15,8 @@ test "a lid opens by itself, after the time that was asked for or at its limit" 
 
 test "a lid that's given no time stays shut for its own limit" {
   lid_limit_s = each(1, 3_600)
-  var state = State(
-    Site { chambers: [Chamber { name: "a", tube_m: 2, lid_limit_s }] },
-    has_manual_clock: true,
-  )
-  send_all(edit state, ["LID a CLOSE", "ADVANCE 3601"])
-  expect field(send(edit state, "RESULT 1"), "opened") == "{lid_limit_s}"
+  state = state_with([Chamber { name: "a", tube_m: 2, lid_limit_s }])
+  expect field(result_after(state, ["LID a CLOSE", "ADVANCE 3601"]), "opened") == "{lid_limit_s}"
 }
 
 test "a plot's air is let out at the limit, though its tube has yet to drain" {
@@ -54,9 +50,8 @@ test "a lid can't be kept shut by asking for too long, by asking again or by bli
 test "an extension gives a short closure the time for a good rate" {
   var state = demo_state()
   send_all(edit state, ["ADVANCE 30", "LID p1 CLOSE 45", "ADVANCE 40"])
-  var left_alone = copy state
-  send_all(edit left_alone, ["ADVANCE 200"])
-  expect field(send(edit left_alone, "RESULT 1"), "flags") == "poor"
+  left_alone = result_after(state, ["ADVANCE 200"])
+  expect field(left_alone, "flags") == "poor"
 
   expect send(edit state, "LID p1 EXTEND 75") == "OK 150"
   send_all(edit state, ["ADVANCE 200"])

@@ -1,5 +1,5 @@
 // Lets callers do anything at all, while an observer checks the rules from what the protocol shows.
-import ./caller { demo_state, field, number, send, send_all }
+import ./caller { demo_state, field, number, send, send_all, state_with }
 import ./site { Chamber }
 
 // Each one's clearing time is a second for every two meters, and twenty more.
@@ -37,7 +37,7 @@ fn Observer.new() -> Observer {
     lid_limit_s: place.limit,
   })
 
-  Observer { state: State(Site { chambers }, has_manual_clock: true) }
+  Observer { state: state_with(chambers) }
 }
 
 fn Observer.ask(edit self, line: Str) -> Text { send(edit @state, line) }

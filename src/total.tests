@@ -1,7 +1,6 @@
 import ./caller { demo_state, field, number, send, send_all }
 import ./logbook { Capacity }
 import ./outcome { LineRate, Rate }
-import ./site
 
 table Kind      | is_usable: Bool {
   sound         | true
@@ -255,12 +254,8 @@ test "an empty window covers nothing" {
   expect send(edit state, "TOTAL * FROM {time} TO {time}") == "OK 8{lines.join("")}"
 }
 
-fn state_keeping(outcomes: Int) -> State {
-  State(site.demo(), has_manual_clock: true, capacity: Capacity { outcomes })
-}
-
 test "once a result is forgotten, FROM has to be a GAP after the oldest that's listed" {
-  var state = state_keeping(3)
+  var state = demo_state(Capacity { outcomes: 3 })
   for _ in 0..3 { send_all(edit state, ["LID p1 CLOSE 1", "ADVANCE 1000"]) }
   expect send(edit state, "TOTAL p1") == "OK 1\np1 used=0 skipped=3 {nothing}"
 
@@ -275,7 +270,7 @@ test "once a result is forgotten, FROM has to be a GAP after the oldest that's l
 }
 
 test "the oldest closure that's listed may be pending" {
-  var state = state_keeping(2)
+  var state = demo_state(Capacity { outcomes: 2 })
   send_all(edit state, ["LID p1 CLOSE 1", "ADVANCE 50", "LID p2 CLOSE", "ADVANCE 5"])
   send_all(edit state, ["LID p1 CLOSE 1", "ADVANCE 50"])
   expect send(edit state, "RESULTS").starts_with("OK 2\n2 p2 pending")
@@ -288,7 +283,7 @@ type Plot = p1 | p2
 test "a total that isn't refused is the same as if nothing had been forgotten" (
   closures: [(Plot, Bool); 9],
 ) {
-  var forgetful = state_keeping(5), complete = demo_state()
+  var forgetful = demo_state(Capacity { outcomes: 5 }), complete = demo_state()
   for (plot, is_short) in closures {
     shut = "LID {plot.name} CLOSE {if is_short { 1 } else { 150 }}"
     send_all(edit forgetful, ["VALVE {plot.name} OPEN", shut, "ADVANCE 200"])
