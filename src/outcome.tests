@@ -1,5 +1,6 @@
 import ./air { Air, Flux, Leak, Wind }
 import ./caller { demo_state, field, number, result_after, send, send_all, state_with }
+import ./rates { flat_line, outcome_of, poor_rate, sound_rate }
 import ./sampler { Sampler }
 import ./site { LidSeconds, TubeMeters }
 
@@ -67,20 +68,7 @@ test "readings are moved back to the very second, however long the tube" {
   expect outcome.has_flux(100.0, 0.01)
 }
 
-const sound_rate = Rate {
-  flux: 100.0,
-  flux_error: 0.0,
-  flux_doubt: 0.0,
-  flux_margin: 0.0,
-  loss: 2.0,
-  loss_margin: 0.0,
-  r_squared: 1.0,
-  lowest_ppm: 420.0,
-}
-
-fn flags_of(rate: Rate, line: LineRate? = none) -> List<Flag> {
-  Outcome { id: 1, chamber: 0, shut_at: 0, opened_at: 120, sample_count: 98, rate, line }.flags()
-}
+fn flags_of(rate: Rate, line: LineRate? = none) -> List<Flag> { outcome_of(rate, line).flags() }
 
 test "a leak is a loss of over 10, and over its margin, and is poor if it's only the first" {
   expect flags_of(Rate { ..sound_rate, loss: 10.0 }) == []
@@ -343,18 +331,6 @@ test "a gaping leak, gusts or a short closure leave a small rate poor, with its 
     2 p2 shut=176 opened=296 samples=98 flux=1100.620 error=11551.991 loss=2307.7 r2=0.0997 flags=poor
     3 p3 shut=335 opened=375 samples=18 flux=0.016696 error=0.983197 loss=84.7 r2=0.0036 flags=poor
     """
-}
-
-const poor_rate = Rate { ..sound_rate, flux_error: 50.0 }
-
-const flat_line = LineRate {
-  flux: 0.0,
-  flux_error: 0.0,
-  flux_doubt: 0.0,
-  r_squared: 0.0,
-  scatter_ppm: 0.2,
-  start_ppm: 420.0,
-  chamber_height_cm: 100.0,
 }
 
 test "a line is faint just inside each of its limits, and poor past it" {

@@ -1,19 +1,9 @@
 import ./caller { number }
 import ./outcome { Rate }
+import ./rates { outcome_of, sound_rate }
 
 fn shown(flux: F64, flux_error: F64) -> Text {
-  rate = Rate {
-    flux,
-    flux_error,
-    flux_doubt: 0.0,
-    flux_margin: 0.0,
-    loss: 2.0,
-    loss_margin: 0.0,
-    r_squared: 1.0,
-    lowest_ppm: 420.0,
-  }
-
-  describe_rate(Outcome { id: 1, chamber: 0, shut_at: 0, opened_at: 120, sample_count: 98, rate })
+  describe_rate(outcome_of(Rate { ..sound_rate, flux, flux_error }))
 }
 
 // These cover fluxes from 0.0001, which no site can measure, up to 1,000.

@@ -1,6 +1,7 @@
 import ./caller { demo_state, field, number, send, send_all }
 import ./logbook { Capacity }
 import ./outcome { LineRate, Rate }
+import ./rates { flat_line, outcome_of, poor_rate, sound_rate }
 
 table Kind      | is_usable: Bool {
   sound         | true
@@ -12,36 +13,15 @@ table Kind      | is_usable: Bool {
 }
 
 fn result_of(kind: Kind, flux: F64, shut_at: Int) -> Outcome {
-  sound = Rate {
-    flux,
-    flux_error: 0.0,
-    flux_doubt: 0.0,
-    flux_margin: 0.0,
-    loss: 2.0,
-    loss_margin: 0.0,
-    r_squared: 1.0,
-    lowest_ppm: 420.0,
-  }
-
-  poor = Rate { ..sound, flux: -58.0, flux_error: 99.0 }
-  line = LineRate {
-    flux,
-    flux_error: 0.0,
-    flux_doubt: 0.0,
-    r_squared: 1.0,
-    scatter_ppm: 0.2,
-    start_ppm: 420.0,
-    chamber_height_cm: 12.0,
-  }
-
-  few = Outcome { id: 1, chamber: 0, shut_at, opened_at: shut_at + 1, sample_count: 0, rate: none }
+  sound = Rate { ..sound_rate, flux }
+  line = LineRate { ..flat_line, flux }
   match kind {
-    :sound => Outcome { ..few, rate: sound }
-    :leak => Outcome { ..few, rate: Rate { ..sound, loss: 40.0 } }
-    :faint => Outcome { ..few, rate: poor, line }
-    :poor => Outcome { ..few, rate: poor, line: LineRate { ..line, scatter_ppm: 5.0 } }
-    :leak_and_poor => Outcome { ..few, rate: Rate { ..poor, loss: 40.0 } }
-    :few => few
+    :sound => outcome_of(sound, shut_at: shut_at)
+    :leak => outcome_of(Rate { ..sound, loss: 40.0 }, shut_at: shut_at)
+    :faint => outcome_of(poor_rate, line, shut_at)
+    :poor => outcome_of(poor_rate, LineRate { ..line, scatter_ppm: 5.0 }, shut_at)
+    :leak_and_poor => outcome_of(Rate { ..poor_rate, loss: 40.0 }, shut_at: shut_at)
+    :few => outcome_of(none, shut_at: shut_at)
   }
 }
 
