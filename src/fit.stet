@@ -30,7 +30,7 @@ pub data Point { seconds: F64, ppm: F64 }
 
 // An error is one standard error, and a margin is how far gusts that the points could be hiding may
 // have taken its number. Each is infinite if the points set no bound on it.
-pub data Fit {
+pub data Curve {
   start: F64,  // ppm
   slope: F64,  // ppm per second
   slope_error: F64,
@@ -46,7 +46,7 @@ pub data Fit {
 
 // The points have to be in order of time, each later than the one before and than the lid's
 // shutting. Returns none if there are too few.
-pub fn fit_rise(points: [Point], chamber: Chamber) -> Fit? {
+pub fn fit_curve(points: [Point], chamber: Chamber) -> Curve? {
   claim (result is none) == (points.size < min_points)
 
   if points.size < min_points { return none }
@@ -68,7 +68,7 @@ pub fn fit_rise(points: [Point], chamber: Chamber) -> Fit? {
   tight_shape = centered_shape(points, calibration.soil_exchange)
   (tight_slope, _) = regress(rise, tight_shape)
   tight_margin = (slope - tight_slope).abs() + noise.margin(tight_shape)
-  Fit {
+  Curve {
     start: mean(points.map(point => point.ppm - slope * shape_at(point.seconds, loss))),
     slope,
     slope_error: noise.error(slope_alone),
@@ -82,15 +82,15 @@ pub fn fit_rise(points: [Point], chamber: Chamber) -> Fit? {
 
 // How far off the slope may be, if the curve doesn't begin at `expected_start` or the points drift
 // away from it. The standard errors can't show this, as they only measure scatter around the curve.
-pub fn Fit.slope_doubt(self, points: [Point], expected_start: F64) -> F64 {
+pub fn Curve.slope_doubt(self, points: [Point], expected_start: F64) -> F64 {
   max(@doubt_from_start(points, expected_start), @doubt_from_drift())
 }
 
-fn Fit.doubt_from_drift(self) -> F64 {
+fn Curve.doubt_from_drift(self) -> F64 {
   if @drift > max_chance_drift { miss_per_drift * @drift * @slope_error } else { 0.0 }
 }
 
-fn Fit.doubt_from_start(self, points: [Point], expected_start: F64) -> F64 {
+fn Curve.doubt_from_start(self, points: [Point], expected_start: F64) -> F64 {
   // If it really began elsewhere, it was losing that excess at the rate `loss` from the outset. If
   // it didn't, the curve is bent wrongly, and strayed that far on its way back from the points. A
   // slope that goes steadily wrong over such a way ends up off by twice its average.
@@ -107,7 +107,7 @@ pub data Line {
   r_squared: F64,
 }
 
-// Fits by ordinary least squares. The points have to be as `fit_rise` needs them.
+// Fits by ordinary least squares. The points have to be as `fit_curve` needs them.
 pub fn fit_line(points: [Point], chamber: Chamber) -> Line {
   require points.size >= min_points
 
@@ -126,8 +126,9 @@ pub fn fit_line(points: [Point], chamber: Chamber) -> Line {
 }
 
 // How far the line's slope may be from the rise at the lid's shutting, in a chamber with this loss.
-// The loss flattens the line, and a gap in the points can hide that from its scatter and its start.
-pub fn Line.slope_doubt(self, points: [Point], loss: F64) -> F64 {
+// Unlike a curve's doubt, it includes the margin. The loss flattens the line, and a gap in the
+// points can hide that from its scatter and its start.
+pub fn Line.worst_miss(self, points: [Point], loss: F64) -> F64 {
   (share_shown, _) = regress(centered_shape(points, loss), centered(times(points)))
   (@slope.abs() + @slope_margin) / share_shown - @slope.abs()
 }

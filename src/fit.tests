@@ -6,7 +6,7 @@ fn points_of(first: Int, count: Size, ppm_at: fn(F64) -> F64) -> List<Point> {
   List.filled_by(count, i => Point { seconds: F64(first + i), ppm: ppm_at(F64(first + i)) })
 }
 
-fn fitted(points: [Point]) -> Fit { fit_rise(points, chamber) else panic("too few points") }
+fn fitted(points: [Point]) -> Curve { fit_curve(points, chamber) else panic("too few points") }
 
 test "a straight rise or fall gives its slope" {
   slope = each(0.5, -0.25)
@@ -26,7 +26,7 @@ test "a rise that levels off gives the slope at its start, across a gap too" {
 
 test "a slope is in doubt by how far from the expected start its curve begins, either way" {
   points = [Point { seconds: 20.0, ppm: 0.0 }, Point { seconds: 100.0, ppm: 0.0 }]
-  fit = Fit {
+  fit = Curve {
     start: 430.0,
     slope: 1.0,
     slope_error: 0.0,
@@ -43,9 +43,9 @@ test "a slope is in doubt by how far from the expected start its curve begins, e
 
 test "a slope is in doubt once its points drift from the curve by more than noise explains" {
   points = points_of(13, 100, t => 420.0 + t)
-  fit = Fit { ..fitted(points), start: 420.0, slope_error: 0.5 }
-  expect Fit { ..fit, drift: 2.0 }.slope_doubt(points, 420.0) == 0.0
-  expect Fit { ..fit, drift: 2.5 }.slope_doubt(points, 420.0) == 6.25
+  fit = Curve { ..fitted(points), start: 420.0, slope_error: 0.5 }
+  expect Curve { ..fit, drift: 2.0 }.slope_doubt(points, 420.0) == 0.0
+  expect Curve { ..fit, drift: 2.5 }.slope_doubt(points, 420.0) == 6.25
 }
 
 test "noise alone seldom looks like drift, and a slow wave that's smaller than the noise does" {
@@ -61,14 +61,14 @@ test "noise alone seldom looks like drift, and a slow wave that's smaller than t
 }
 
 test "nine points are too few, and ten are enough" {
-  expect fit_rise([], chamber) is none
-  expect fit_rise(points_of(13, 9, t => t), chamber) is none
-  expect fit_rise(points_of(13, 10, t => t), chamber) is not none
+  expect fit_curve([], chamber) is none
+  expect fit_curve(points_of(13, 9, t => t), chamber) is none
+  expect fit_curve(points_of(13, 10, t => t), chamber) is not none
 }
 
 test "readings that never change give no slope and no sign of a loss" {
   fit = fitted(points_of(13, 50, _ => 420.0))
-  expect fit == Fit { ..fit, slope: 0.0, loss_margin: F64.infinity(), r_squared: 0.0 }
+  expect fit == Curve { ..fit, slope: 0.0, loss_margin: F64.infinity(), r_squared: 0.0 }
 }
 
 test "the reported errors match how much the answers really vary" {
@@ -154,13 +154,13 @@ test "readings that never change give a flat line, whose error is from the analy
   expect line.slope_error.is_near(0.2 / (50.0 * (50.0 * 50.0 - 1.0) / 12.0).sqrt(), 1e-9)
 }
 
-test "a line's doubt is what the loss took from its slope, and its margin" {
+test "a line's worst miss is what the loss took from its slope, and its margin" {
   slope = each(0.5, -0.5)
   all_points = points_of(13, 3_000, t => 420.0 + slope / 0.0003 * (1.0 - (-0.0003 * t).exp()))
   points = all_points[..each(0, 20, 2_900)] + all_points[2_900..]
   line = Line { ..fit_line(points, chamber), slope_margin: 0.0 }
-  expect line.slope_doubt(points, 0.0003).is_near((slope - line.slope).abs(), 1e-9)
-  expect Line { ..line, slope_margin: 0.75 }.slope_doubt(points, 1e-12).is_near(0.75, 1e-6)
+  expect line.worst_miss(points, 0.0003).is_near((slope - line.slope).abs(), 1e-9)
+  expect Line { ..line, slope_margin: 0.75 }.worst_miss(points, 1e-12).is_near(0.75, 1e-6)
 }
 
 test "a line's error matches how much its slope really varies in gusts" {

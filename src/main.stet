@@ -14,7 +14,7 @@ import ./state { Shared, State }
 import ./talk
 
 // Every fit goes through the function that only takes samples of cleared air.
-claim never uses fit.fit_rise except [outcome.assess]
+claim never uses fit.fit_curve except [outcome.assess]
 claim never uses fit.fit_line except [outcome.assess]
 
 data Options is cli.Cli {

@@ -1,7 +1,7 @@
 // Turns a complete closure into its result: a rate of emission, and what's doubtful about it.
 import ./calibration
 import ./feed { Second }
-import ./fit { Fit, Line, Point }
+import ./fit { Curve, Line, Point }
 import ./sampler { is_clean, Closure, ClosureId }
 import ./site { Chamber, ChamberIndex, Site }
 
@@ -33,7 +33,7 @@ const max_faint_offset_ppm = 0.3
 // limits above aren't enough for that, since the soil's own loss flattens a long closure's line,
 // and gusts can tilt one that was seen in part.
 const max_promised_height_cm = 100.0
-const max_faint_doubt = 0.1
+const max_faint_miss = 0.1
 
 pub type Flag =
   | few    // There were too few samples to fit.
@@ -42,7 +42,7 @@ pub type Flag =
   | faint  // The rise is too small for a curve, but a straight line fits it well.
 
 // A flux is in µmol per m² per second, and a loss in percent of the chamber's air per minute.
-pub data Rate {
+pub data CurveRate {
   flux: F64,
   flux_error: F64,
   flux_doubt: F64,   // How far off it may be because the curve has the wrong start or shape.
@@ -57,7 +57,7 @@ pub data Rate {
 pub data LineRate {
   flux: F64,
   flux_error: F64,
-  flux_doubt: F64,  // How far off it may be in a tight chamber.
+  worst_miss: F64,  // In a tight chamber, from the soil's own loss and the margin together.
   r_squared: F64,
   scatter_ppm: F64,
   start_ppm: F64,
@@ -70,8 +70,8 @@ pub data Outcome {
   shut_at: Int,
   opened_at: Int,
   sample_count: Size,
-  rate: Rate?,
-  line: LineRate? = none,  // It's only fitted if `rate` is poor, and has no other flag.
+  curve: CurveRate?,
+  line: LineRate? = none,  // It's only fitted if `curve` is poor, and has no other flag.
 }
 
 pub fn assess(closure: Closure, site: Site, history: ProofOnly<List<Second>>) -> Outcome {
@@ -82,18 +82,18 @@ pub fn assess(closure: Closure, site: Site, history: ProofOnly<List<Second>>) ->
   claim result.id == closure.id and result.chamber == closure.chamber
   claim result.shut_at == closure.shut_at and result.opened_at == closure.opens_at
   claim result.sample_count == closure.samples.size
-  claim (result.rate is none) == (closure.samples.size < 10)
+  claim (result.curve is none) == (closure.samples.size < 10)
 
   // The fit gets a point for each of the closure's samples, and no others.
-  claim before fit.fit_rise(fitted, _) {
+  claim before fit.fit_curve(fitted, _) {
     fitted.size == closure.samples.size and every at, sample in closure.samples {
       identical(fitted[at].ppm, F64(sample.ppb) / 1_000.0)
     }
   }
 
   // Every rate that would be poor alone gets a second chance, from the same points.
-  claim (result.line is not none) == (result.rate is some(curve) and curve.is_only_poor())
-  claim before fit.fit_line(fitted, _) { fit.fit_rise(fitted, _) returned _ }
+  claim (result.line is not none) == (result.curve is some(curve) and curve.is_only_poor())
+  claim before fit.fit_line(fitted, _) { fit.fit_curve(fitted, _) returned _ }
 
   chamber = site.chambers[closure.chamber]
 
@@ -104,9 +104,9 @@ pub fn assess(closure: Closure, site: Site, history: ProofOnly<List<Second>>) ->
     ppm: F64(sample.ppb) / 1_000.0,
   })
 
-  rate =
-    fit.fit_rise(points, chamber).map(found => to_rate(found, points, site.rise_per_flux(chamber)))
-  line: LineRate? = if rate is some(curve) and curve.is_only_poor() {
+  curve = fit.fit_curve(points, chamber)
+    .map(found => to_curve_rate(found, points, site.rise_per_flux(chamber)))
+  line: LineRate? = if curve is some(rate) and rate.is_only_poor() {
     to_line_rate(fit.fit_line(points, chamber), points, site, chamber)
   } else {
     none
@@ -118,13 +118,13 @@ pub fn assess(closure: Closure, site: Site, history: ProofOnly<List<Second>>) ->
     shut_at: closure.shut_at,
     opened_at: closure.opens_at,
     sample_count: points.size,
-    rate,
+    curve,
     line,
   }
 }
 
-fn to_rate(found: Fit, points: [Point], rise_per_flux: F64) -> Rate {
-  Rate {
+fn to_curve_rate(found: Curve, points: [Point], rise_per_flux: F64) -> CurveRate {
+  CurveRate {
     flux: found.slope / rise_per_flux,
     flux_error: found.slope_error / rise_per_flux,
     flux_doubt: found.slope_doubt(points, calibration.outdoor_ppm) / rise_per_flux,
@@ -141,7 +141,7 @@ fn to_line_rate(found: Line, points: [Point], site: Site, chamber: Chamber) -> L
   LineRate {
     flux: found.slope / rise_per_flux,
     flux_error: found.slope_error / rise_per_flux,
-    flux_doubt: found.slope_doubt(points, calibration.soil_exchange) / rise_per_flux,
+    worst_miss: found.worst_miss(points, calibration.soil_exchange) / rise_per_flux,
     r_squared: found.r_squared,
     scatter_ppm: found.scatter,
     start_ppm: found.start,
@@ -151,14 +151,14 @@ fn to_line_rate(found: Line, points: [Point], site: Site, chamber: Chamber) -> L
 
 pub fn Outcome.flags(self) -> List<Flag> {
   // The limits are written out as README.md gives them, so that a constant can't drift from it.
-  claim result.has(:few) == (@rate is none)
+  claim result.has(:few) == (@curve is none)
   claim result.has(:leak)
-    == (@rate is some(rate)
+    == (@curve is some(rate)
       and rate.loss > 10.0
       and rate.loss > rate.loss_margin
       and rate.lowest_ppm >= 10.0)
   claim (result.has(:poor) or result.has(:faint))
-    == (@rate is some(rate)
+    == (@curve is some(rate)
       and not (rate.flux_error < 0.03 * rate.flux.abs()
         and rate.flux_doubt < 0.05 * rate.flux.abs()
         and rate.flux_margin < 0.09 * rate.flux.abs()
@@ -172,13 +172,13 @@ pub fn Outcome.flags(self) -> List<Flag> {
       and line.flux_error < 0.01
       and line.scatter_ppm < 0.3
       and (line.start_ppm - 420.0).abs() < 0.3
-      and (line.flux_doubt < 0.1 or line.chamber_height_cm > 100.0))
+      and (line.worst_miss < 0.1 or line.chamber_height_cm > 100.0))
   claim if result.has(:faint) { result.size == 1 }
 
   // However unsure the readings are, a chamber that seems to leak never passes for a sound one.
-  claim if @rate is some(rate) and rate.loss > 10.0 { not result.is_empty() }
+  claim if @curve is some(rate) and rate.loss > 10.0 { not result.is_empty() }
 
-  rate = @rate else return [:few]
+  rate = @curve else return [:few]
   if @faint_rate() is not none { return [:faint] }
   var flags = List<Flag>()
   if rate.is_leaking() { flags.push(:leak) }
@@ -193,18 +193,18 @@ pub fn Outcome.usable_flux(self) -> F64? {
     if @flags().has(:faint) {
       @line is some(line) and identical(flux, line.flux)
     } else {
-      @rate is some(rate) and identical(flux, rate.flux)
+      @curve is some(rate) and identical(flux, rate.flux)
     }
   }
 
-  rate = try @rate
+  rate = try @curve
   if rate.is_poor() { @faint_rate()?.flux } else { rate.flux }
 }
 
 // The line, if it takes the curve's place.
 pub fn Outcome.faint_rate(self) -> LineRate? {
   line = try @line
-  if (try @rate).is_only_poor() and line.is_faint() { line } else { none }
+  if (try @curve).is_only_poor() and line.is_faint() { line } else { none }
 }
 
 fn LineRate.is_faint(self) -> Bool {
@@ -212,23 +212,23 @@ fn LineRate.is_faint(self) -> Bool {
     and @flux_error < max_faint_error
     and @scatter_ppm < max_faint_scatter_ppm
     and (@start_ppm - calibration.outdoor_ppm).abs() < max_faint_offset_ppm
-    and (@flux_doubt < max_faint_doubt or @chamber_height_cm > max_promised_height_cm)
+    and (@worst_miss < max_faint_miss or @chamber_height_cm > max_promised_height_cm)
 }
 
-fn Rate.is_only_poor(self) -> Bool { @is_poor() and not @is_leaking() }
+fn CurveRate.is_only_poor(self) -> Bool { @is_poor() and not @is_leaking() }
 
-fn Rate.is_poor(self) -> Bool { not (@has_co2_left() and @is_precise() and @settles_leak()) }
+fn CurveRate.is_poor(self) -> Bool { not (@has_co2_left() and @is_precise() and @settles_leak()) }
 
-fn Rate.settles_leak(self) -> Bool { @loss <= max_tight_loss or @is_leaking() }
+fn CurveRate.settles_leak(self) -> Bool { @loss <= max_tight_loss or @is_leaking() }
 
-fn Rate.has_co2_left(self) -> Bool { @lowest_ppm >= empty_ppm }
+fn CurveRate.has_co2_left(self) -> Bool { @lowest_ppm >= empty_ppm }
 
-fn Rate.is_leaking(self) -> Bool {
+fn CurveRate.is_leaking(self) -> Bool {
   @has_co2_left() and @loss > max_tight_loss and @loss > @loss_margin
 }
 
 // A flat trace never passes, since still soil can't be told from a chamber with a gaping leak.
-fn Rate.is_precise(self) -> Bool {
+fn CurveRate.is_precise(self) -> Bool {
   @flux_error < max_relative_error * @flux.abs()
     and @flux_doubt < max_relative_doubt * @flux.abs()
     and @flux_margin < max_relative_margin * @flux.abs()

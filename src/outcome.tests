@@ -1,6 +1,6 @@
 import ./air { Air, Flux, Leak, Wind }
 import ./caller { demo_state, field, number, result_after, send, send_all, state_with }
-import ./rates { flat_line, outcome_of, poor_rate, sound_rate }
+import ./rates { flat_line, outcome_of, poor_curve, sound_curve }
 import ./sampler { Sampler }
 import ./site { LidSeconds, TubeMeters }
 
@@ -44,7 +44,7 @@ fn measure(trial: Trial) -> Outcome {
 }
 
 fn Outcome.has_flux(self, flux: F64, share: F64) -> Bool {
-  @rate is some(rate) and rate.flux.is_near(flux, flux.abs() * share)
+  @curve is some(rate) and rate.flux.is_near(flux, flux.abs() * share)
 }
 
 test "a tight chamber gives its soil's flux, however long its tube" {
@@ -58,7 +58,7 @@ test "a leak is flagged and measured, and the rate allows for it" {
   outcome = measure(Trial { leak: 40.0, tube_m: each(2, 200), seconds: 180 })
   expect outcome.flags() == [:leak]
   expect outcome.has_flux(3.0, 0.03)
-  expect outcome.rate is some(rate) and rate.loss.is_near(41.8, 2.0)
+  expect outcome.curve is some(rate) and rate.loss.is_near(41.8, 2.0)
 }
 
 // At this loss the slope falls by 3% a second, so a rate shows when the fit takes the lid to have
@@ -68,39 +68,41 @@ test "readings are moved back to the very second, however long the tube" {
   expect outcome.has_flux(100.0, 0.01)
 }
 
-fn flags_of(rate: Rate, line: LineRate? = none) -> List<Flag> { outcome_of(rate, line).flags() }
+fn flags_of(rate: CurveRate, line: LineRate? = none) -> List<Flag> {
+  outcome_of(rate, line).flags()
+}
 
 test "a leak is a loss of over 10, and over its margin, and is poor if it's only the first" {
-  expect flags_of(Rate { ..sound_rate, loss: 10.0 }) == []
-  expect flags_of(Rate { ..sound_rate, loss: 10.001 }) == [:leak]
-  expect flags_of(Rate { ..sound_rate, loss: 30.0, loss_margin: 30.0 }) == [:poor]
-  expect flags_of(Rate { ..sound_rate, loss: 30.0, loss_margin: 29.999 }) == [:leak]
-  expect flags_of(Rate { ..sound_rate, loss: 10.0, loss_margin: 30.0 }) == []
+  expect flags_of(CurveRate { ..sound_curve, loss: 10.0 }) == []
+  expect flags_of(CurveRate { ..sound_curve, loss: 10.001 }) == [:leak]
+  expect flags_of(CurveRate { ..sound_curve, loss: 30.0, loss_margin: 30.0 }) == [:poor]
+  expect flags_of(CurveRate { ..sound_curve, loss: 30.0, loss_margin: 29.999 }) == [:leak]
+  expect flags_of(CurveRate { ..sound_curve, loss: 10.0, loss_margin: 30.0 }) == []
 }
 
 test "a fit is poor once its error is 3% of the flux, its doubt 5% or its margin 9%, for uptake too" {
   flux = each(100.0, -100.0)
-  expect flags_of(Rate { ..sound_rate, flux, flux_error: 2.999 }) == []
-  expect flags_of(Rate { ..sound_rate, flux, flux_error: 3.0 }) == [:poor]
-  expect flags_of(Rate { ..sound_rate, flux, flux_doubt: 4.999 }) == []
-  expect flags_of(Rate { ..sound_rate, flux, flux_doubt: 5.0 }) == [:poor]
-  expect flags_of(Rate { ..sound_rate, flux, flux_margin: 8.999 }) == []
-  expect flags_of(Rate { ..sound_rate, flux, flux_margin: 9.0 }) == [:poor]
+  expect flags_of(CurveRate { ..sound_curve, flux, flux_error: 2.999 }) == []
+  expect flags_of(CurveRate { ..sound_curve, flux, flux_error: 3.0 }) == [:poor]
+  expect flags_of(CurveRate { ..sound_curve, flux, flux_doubt: 4.999 }) == []
+  expect flags_of(CurveRate { ..sound_curve, flux, flux_doubt: 5.0 }) == [:poor]
+  expect flags_of(CurveRate { ..sound_curve, flux, flux_margin: 8.999 }) == []
+  expect flags_of(CurveRate { ..sound_curve, flux, flux_margin: 9.0 }) == [:poor]
 }
 
 test "a chamber has run out of CO2 once a reading is under 10 ppm" {
-  expect flags_of(Rate { ..sound_rate, loss: 30.0, lowest_ppm: 10.0 }) == [:leak]
-  expect flags_of(Rate { ..sound_rate, loss: 30.0, lowest_ppm: 9.999 }) == [:poor]
+  expect flags_of(CurveRate { ..sound_curve, loss: 30.0, lowest_ppm: 10.0 }) == [:leak]
+  expect flags_of(CurveRate { ..sound_curve, loss: 30.0, lowest_ppm: 9.999 }) == [:poor]
 }
 
 test "a rate of zero, or one that isn't a number, is poor" {
-  expect flags_of(Rate { ..sound_rate, flux: each(0.0, F64.nan()) }) == [:poor]
-  expect flags_of(Rate { ..sound_rate, flux_error: F64.nan() }) == [:poor]
+  expect flags_of(CurveRate { ..sound_curve, flux: each(0.0, F64.nan()) }) == [:poor]
+  expect flags_of(CurveRate { ..sound_curve, flux_error: F64.nan() }) == [:poor]
 }
 
 // The limits above only mean what they say if the errors are in the same units as their numbers.
 test "a rate's numbers and their errors are converted alike" {
-  found = Fit {
+  found = Curve {
     start: 421.0,
     slope: 3.0,
     slope_error: 0.25,
@@ -112,7 +114,7 @@ test "a rate's numbers and their errors are converted alike" {
   }
 
   points = [Point { seconds: 4.0, ppm: 430.0 }, Point { seconds: 4.0, ppm: 425.0 }]
-  expect to_rate(found, points, 0.5) == Rate {
+  expect to_curve_rate(found, points, 0.5) == CurveRate {
     flux: 6.0,
     flux_error: 0.5,
     flux_doubt: 2.0,
@@ -139,7 +141,7 @@ test "a flux that jumps partway through makes a poor fit" {
 
 test "a closure that's too short to sample has no rate" {
   outcome = measure(Trial { seconds: each(1, 30) })
-  expect outcome.flags() == [:few] and outcome.rate is none
+  expect outcome.flags() == [:few] and outcome.curve is none
 }
 
 test "a rate with no flag is within a tenth of the truth, and most ordinary closures have no flag" {
@@ -343,17 +345,17 @@ test "a line is faint just inside each of its limits, and poor past it" {
       LineRate { ..flat_line, start_ppm: 420.0 + sign * 0.299 },
       LineRate { ..flat_line, start_ppm: 420.0 + sign * 0.301 },
     ),
-    (LineRate { ..flat_line, flux_doubt: 0.099 }, LineRate { ..flat_line, flux_doubt: 0.1 }),
+    (LineRate { ..flat_line, worst_miss: 0.099 }, LineRate { ..flat_line, worst_miss: 0.1 }),
     (flat_line, LineRate { ..flat_line, flux: F64.nan() }),
   )
-  expect flags_of(poor_rate, inside) == [:faint]
-  expect flags_of(poor_rate, past) == [:poor]
+  expect flags_of(poor_curve, inside) == [:faint]
+  expect flags_of(poor_curve, past) == [:poor]
 }
 
 test "only a rate that would be poor alone can be faint" {
-  expect flags_of(sound_rate, flat_line) == []
-  expect flags_of(Rate { ..sound_rate, loss: 30.0 }, flat_line) == [:leak]
-  expect flags_of(Rate { ..poor_rate, loss: 30.0 }, flat_line) == [:leak, :poor]
+  expect flags_of(sound_curve, flat_line) == []
+  expect flags_of(CurveRate { ..sound_curve, loss: 30.0 }, flat_line) == [:leak]
+  expect flags_of(CurveRate { ..poor_curve, loss: 30.0 }, flat_line) == [:leak, :poor]
 }
 
 test "a line's flux and its error are converted alike" {
@@ -373,7 +375,7 @@ test "a line's flux and its error are converted alike" {
   expect to_line_rate(found, points, field_site, chamber) == LineRate {
     flux: 4.0,
     flux_error: 0.5,
-    flux_doubt: found.slope_doubt(points, 0.0003) / unit,
+    worst_miss: found.worst_miss(points, 0.0003) / unit,
     r_squared: 0.75,
     scatter_ppm: 0.125,
     start_ppm: 421.0,

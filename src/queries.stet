@@ -94,7 +94,7 @@ fn describe_closure(state: State, id: ClosureId) -> Text {
 }
 
 fn describe_rate(outcome: Outcome) -> Text {
-  rate = outcome.rate else return "flux=- error=- loss=- r2=-"
+  rate = outcome.curve else return "flux=- error=- loss=- r2=-"
   if outcome.faint_rate() is some(line) {
     return describe_fit(line.flux, line.flux_error, "-", line.r_squared)
   }

@@ -1,7 +1,7 @@
 import ./caller { demo_state, field, number, send, send_all }
 import ./logbook { Capacity }
-import ./outcome { LineRate, Rate }
-import ./rates { flat_line, outcome_of, poor_rate, sound_rate }
+import ./outcome { LineRate, CurveRate }
+import ./rates { flat_line, outcome_of, poor_curve, sound_curve }
 
 table Kind      | is_usable: Bool {
   sound         | true
@@ -13,14 +13,14 @@ table Kind      | is_usable: Bool {
 }
 
 fn result_of(kind: Kind, flux: F64, shut_at: Int) -> Outcome {
-  sound = Rate { ..sound_rate, flux }
+  sound = CurveRate { ..sound_curve, flux }
   line = LineRate { ..flat_line, flux }
   match kind {
     :sound => outcome_of(sound, shut_at: shut_at)
-    :leak => outcome_of(Rate { ..sound, loss: 40.0 }, shut_at: shut_at)
-    :faint => outcome_of(poor_rate, line, shut_at)
-    :poor => outcome_of(poor_rate, LineRate { ..line, scatter_ppm: 5.0 }, shut_at)
-    :leak_and_poor => outcome_of(Rate { ..poor_rate, loss: 40.0 }, shut_at: shut_at)
+    :leak => outcome_of(CurveRate { ..sound, loss: 40.0 }, shut_at: shut_at)
+    :faint => outcome_of(poor_curve, line, shut_at)
+    :poor => outcome_of(poor_curve, LineRate { ..line, scatter_ppm: 5.0 }, shut_at)
+    :leak_and_poor => outcome_of(CurveRate { ..poor_curve, loss: 40.0 }, shut_at: shut_at)
     :few => outcome_of(none, shut_at: shut_at)
   }
 }
