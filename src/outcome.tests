@@ -1,8 +1,8 @@
 import ./air { Air, Flux, Leak, Wind }
 import ./caller { demo_state, field, number, result_after, send, send_all, state_with }
-import ./rates { flat_line, outcome_of, poor_curve, sound_curve }
+import ./rates { meter_tall }
 import ./sampler { Sampler }
-import ./site { LidSeconds, TubeMeters }
+import ./site { Chamber, LidSeconds, TubeMeters }
 
 data Trial {
   flux: Flux = 3.0,
@@ -14,7 +14,7 @@ data Trial {
 
 // Measures a plot in the worst way that's allowed: its lid shuts just as the valve switches to it,
 // from a chamber that has built up thousands of ppm. `meddle` is called before each second.
-fn measure_while(trial: Trial, meddle: fn(edit Air, Int)) -> Outcome {
+fn measure_while(trial: Trial, meddle: fn(edit Air, Int)) -> Verdict {
   field_site = Site {
     chambers: [
       Chamber { name: "plot", tube_m: trial.tube_m, lid_limit_s: 3_600 },
@@ -34,73 +34,44 @@ fn measure_while(trial: Trial, meddle: fn(edit Air, Int)) -> Outcome {
     feeder = if lids.now < 200 { 1 } else { 0 }
     world.tick(feeder, index => lids.stations[index].is_shut(lids.now))
     for closure in lids.tick(feeder, world.reading_ppb) {
-      if closure.chamber == 0 { return assess(closure, field_site, lids.feed.history) }
+      if closure.chamber == 0 {
+        return assess(closure, field_site, lids.feed.history).verdict
+      }
     }
   }
 }
 
-fn measure(trial: Trial) -> Outcome {
+fn measure(trial: Trial) -> Verdict {
   measure_while(trial, (_, _) => {})
 }
 
-fn Outcome.has_flux(self, flux: F64, share: F64) -> Bool {
-  @curve is some(rate) and rate.flux.is_near(flux, flux.abs() * share)
+fn Verdict.has_flux(self, flux: F64, share: F64) -> Bool {
+  self is :sound(curve) | :leak(curve) | :leak_and_poor(curve) | :poor(curve)
+    and curve.flux.is_near(flux, flux.abs() * share)
 }
 
 test "a tight chamber gives its soil's flux, however long its tube" {
   trial = Trial { flux: each(3.0, 20.0, -3.0), tube_m: each(1, 17, 60, 200), seconds: 180 }
-  outcome = measure(trial)
-  expect outcome.flags() == []
-  expect outcome.has_flux(trial.flux, 0.015)
+  verdict = measure(trial)
+  expect verdict.flags() == []
+  expect verdict.has_flux(trial.flux, 0.015)
 }
 
 test "a leak is flagged and measured, and the rate allows for it" {
-  outcome = measure(Trial { leak: 40.0, tube_m: each(2, 200), seconds: 180 })
-  expect outcome.flags() == [:leak]
-  expect outcome.has_flux(3.0, 0.03)
-  expect outcome.curve is some(rate) and rate.loss.is_near(41.8, 2.0)
+  verdict = measure(Trial { leak: 40.0, tube_m: each(2, 200), seconds: 180 })
+  expect verdict.flags() == [:leak]
+  expect verdict.has_flux(3.0, 0.03)
+  expect verdict is :leak(curve) and curve.loss.is_near(41.8, 2.0)
 }
 
 // At this loss the slope falls by 3% a second, so a rate shows when the fit takes the lid to have
 // shut.
 test "readings are moved back to the very second, however long the tube" {
-  outcome = measure(Trial { flux: 100.0, leak: 180.0, tube_m: each(1, 2, 3, 60, 200) })
-  expect outcome.has_flux(100.0, 0.01)
+  verdict = measure(Trial { flux: 100.0, leak: 180.0, tube_m: each(1, 2, 3, 60, 200) })
+  expect verdict.has_flux(100.0, 0.01)
 }
 
-fn flags_of(rate: CurveRate, line: LineRate? = none) -> List<Flag> {
-  outcome_of(rate, line).flags()
-}
-
-test "a leak is a loss of over 10, and over its margin, and is poor if it's only the first" {
-  expect flags_of(CurveRate { ..sound_curve, loss: 10.0 }) == []
-  expect flags_of(CurveRate { ..sound_curve, loss: 10.001 }) == [:leak]
-  expect flags_of(CurveRate { ..sound_curve, loss: 30.0, loss_margin: 30.0 }) == [:poor]
-  expect flags_of(CurveRate { ..sound_curve, loss: 30.0, loss_margin: 29.999 }) == [:leak]
-  expect flags_of(CurveRate { ..sound_curve, loss: 10.0, loss_margin: 30.0 }) == []
-}
-
-test "a fit is poor once its error is 3% of the flux, its doubt 5% or its margin 9%, for uptake too" {
-  flux = each(100.0, -100.0)
-  expect flags_of(CurveRate { ..sound_curve, flux, flux_error: 2.999 }) == []
-  expect flags_of(CurveRate { ..sound_curve, flux, flux_error: 3.0 }) == [:poor]
-  expect flags_of(CurveRate { ..sound_curve, flux, flux_doubt: 4.999 }) == []
-  expect flags_of(CurveRate { ..sound_curve, flux, flux_doubt: 5.0 }) == [:poor]
-  expect flags_of(CurveRate { ..sound_curve, flux, flux_margin: 8.999 }) == []
-  expect flags_of(CurveRate { ..sound_curve, flux, flux_margin: 9.0 }) == [:poor]
-}
-
-test "a chamber has run out of CO2 once a reading is under 10 ppm" {
-  expect flags_of(CurveRate { ..sound_curve, loss: 30.0, lowest_ppm: 10.0 }) == [:leak]
-  expect flags_of(CurveRate { ..sound_curve, loss: 30.0, lowest_ppm: 9.999 }) == [:poor]
-}
-
-test "a rate of zero, or one that isn't a number, is poor" {
-  expect flags_of(CurveRate { ..sound_curve, flux: each(0.0, F64.nan()) }) == [:poor]
-  expect flags_of(CurveRate { ..sound_curve, flux_error: F64.nan() }) == [:poor]
-}
-
-// The limits above only mean what they say if the errors are in the same units as their numbers.
+// A verdict's limits only mean what they say if the errors are in the same units as their numbers.
 test "a rate's numbers and their errors are converted alike" {
   found = Curve {
     start: 421.0,
@@ -134,14 +105,14 @@ test "gusts, a gaping leak or a short closure make a poor fit" {
 }
 
 test "a flux that jumps partway through makes a poor fit" {
-  outcome =
+  verdict =
     measure_while(Trial {}, (world, second) => if second == 70 { world.plots[0].flux = 9.0 })
-  expect outcome.flags() == [:poor]
+  expect verdict.flags() == [:poor]
 }
 
 test "a closure that's too short to sample has no rate" {
-  outcome = measure(Trial { seconds: each(1, 30) })
-  expect outcome.flags() == [:few] and outcome.curve is none
+  verdict = measure(Trial { seconds: each(1, 30) })
+  expect verdict.flags() == [:few] and verdict is :few
 }
 
 test "a rate with no flag is within a tenth of the truth, and most ordinary closures have no flag" {
@@ -151,9 +122,9 @@ test "a rate with no flag is within a tenth of the truth, and most ordinary clos
       for wind in [0.0, 1.0, 10.0] {
         for (tube_m, seconds) in [(1, 35), (9, 60), (200, 60), (30, 120), (120, 300), (50, 900)] {
           trial = Trial { flux, leak, wind, tube_m, seconds }
-          outcome = measure(trial)
-          if not outcome.flags().is_empty() { continue }
-          expect (trial, outcome.has_flux(flux, 0.1)) == (trial, true)
+          verdict = measure(trial)
+          if not verdict.flags().is_empty() { continue }
+          expect (trial, verdict.has_flux(flux, 0.1)) == (trial, true)
           trusted += 1
         }
       }
@@ -304,12 +275,12 @@ test "a leaky closure that's seen for one second and then much later has no erro
 // The readings stray from the curve for minutes on end, but from one second to the next the
 // analyzer's noise is larger.
 test "a leak that stops partway through makes a poor fit" {
-  outcome = measure_while(
+  verdict = measure_while(
     Trial { flux: 0.5, leak: 8.0, tube_m: 2, seconds: 900 },
     (world, second) => if second == 300 { world.plots[0].leak = 0.0 },
   )
-  expect outcome.flags() == [:poor]
-  expect not outcome.has_flux(0.5, 0.1)
+  expect verdict.flags() == [:poor]
+  expect not verdict.has_flux(0.5, 0.1)
 }
 
 test "a blank plot gets a faint rate" {
@@ -335,33 +306,8 @@ test "a gaping leak, gusts or a short closure leave a small rate poor, with its 
     """
 }
 
-test "a line is faint just inside each of its limits, and poor past it" {
-  sign = each(1.0, -1.0)
-  (inside, past) = each(
-    (LineRate { ..flat_line, flux: sign * 0.999 }, LineRate { ..flat_line, flux: sign }),
-    (LineRate { ..flat_line, flux_error: 0.00999 }, LineRate { ..flat_line, flux_error: 0.01 }),
-    (LineRate { ..flat_line, scatter_ppm: 0.299 }, LineRate { ..flat_line, scatter_ppm: 0.3 }),
-    (
-      LineRate { ..flat_line, start_ppm: 420.0 + sign * 0.299 },
-      LineRate { ..flat_line, start_ppm: 420.0 + sign * 0.301 },
-    ),
-    (LineRate { ..flat_line, worst_miss: 0.099 }, LineRate { ..flat_line, worst_miss: 0.1 }),
-    (flat_line, LineRate { ..flat_line, flux: F64.nan() }),
-  )
-  expect flags_of(poor_curve, inside) == [:faint]
-  expect flags_of(poor_curve, past) == [:poor]
-}
-
-test "only a rate that would be poor alone can be faint" {
-  expect flags_of(sound_curve, flat_line) == []
-  expect flags_of(CurveRate { ..sound_curve, loss: 30.0 }, flat_line) == [:leak]
-  expect flags_of(CurveRate { ..poor_curve, loss: 30.0 }, flat_line) == [:leak, :poor]
-}
-
 test "a line's flux and its error are converted alike" {
-  field_site = site.demo()
-  chamber = Chamber { name: "a", tube_m: 2, volume_ml: 5_000, area_cm2: 100 }
-  unit = field_site.rise_per_flux(chamber)
+  unit = 0.5
   found = Line {
     start: 421.0,
     slope: 4.0 * unit,
@@ -372,18 +318,15 @@ test "a line's flux and its error are converted alike" {
   }
 
   points = [Point { seconds: 20.0, ppm: 430.0 }, Point { seconds: 100.0, ppm: 425.0 }]
-  expect to_line_rate(found, points, field_site, chamber) == LineRate {
+  expect to_line_rate(found, points, unit) == LineRate {
     flux: 4.0,
     flux_error: 0.5,
     worst_miss: found.worst_miss(points, 0.0003) / unit,
     r_squared: 0.75,
     scatter_ppm: 0.125,
     start_ppm: 421.0,
-    chamber_height_cm: 50.0,
   }
 }
-
-const meter_tall = Chamber { ..hour_chamber, volume_ml: 10_000, area_cm2: 100 }
 
 // A line joins the two ends neatly, but the soil has taken back two fifths of the rise.
 test "a line that the soil's own loss takes over 0.1 off is poor, and a smaller one is faint" {

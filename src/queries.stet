@@ -1,12 +1,12 @@
 // The requests that only read.
 import ./air { Plot }
-import ./outcome { Outcome }
 import ./protocol { Query }
 import ./rejection { Rejection }
 import ./rounds { Round }
 import ./sampler { ClosureId, Station }
 import ./state { closure_is_accounted_for, State }
 import ./total { Total, Window, WindowOptions }
+import ./verdict { Verdict }
 
 const results_per_page = 100
 
@@ -88,18 +88,18 @@ fn describe_closure(state: State, id: ClosureId) -> Text {
   }
 
   outcome = state.logbook.outcome(id) else fail why_not_logged(state, id)
-  flags = outcome.flags().map(flag => flag.name).join(",")
+  flags = outcome.verdict.flags().map(flag => flag.name).join(",")
   "{id} {state.site.chambers[outcome.chamber].name} shut={outcome.shut_at} opened={outcome.opened_at} "
-    + "samples={outcome.sample_count} {describe_rate(outcome)} flags={if flags.is_empty() { "-" } else { flags }}"
+    + "samples={outcome.sample_count} {describe_rate(outcome.verdict)} flags={if flags.is_empty() { "-" } else { flags }}"
 }
 
-fn describe_rate(outcome: Outcome) -> Text {
-  rate = outcome.curve else return "flux=- error=- loss=- r2=-"
-  if outcome.faint_rate() is some(line) {
-    return describe_fit(line.flux, line.flux_error, "-", line.r_squared)
+fn describe_rate(verdict: Verdict) -> Text {
+  match verdict {
+    :few => "flux=- error=- loss=- r2=-"
+    :faint(line) => describe_fit(line.flux, line.flux_error, "-", line.r_squared)
+    :sound(curve) | :leak(curve) | :leak_and_poor(curve) | :poor(curve) =>
+      describe_fit(curve.flux, curve.flux_error, curve.loss.to_fixed(1), curve.r_squared)
   }
-
-  describe_fit(rate.flux, rate.flux_error, rate.loss.to_fixed(1), rate.r_squared)
 }
 
 fn describe_fit(flux: F64, flux_error: F64, loss: Str, r_squared: F64) -> Text {

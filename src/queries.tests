@@ -1,9 +1,9 @@
 import ./caller { number }
-import ./outcome { CurveRate }
-import ./rates { outcome_of, sound_curve }
+import ./rates { sound_curve, verdict_on }
+import ./verdict { CurveRate }
 
 fn shown(flux: F64, flux_error: F64) -> Text {
-  describe_rate(outcome_of(CurveRate { ..sound_curve, flux, flux_error }))
+  describe_rate(verdict_on(CurveRate { ..sound_curve, flux, flux_error }))
 }
 
 // These cover fluxes from 0.0001, which no site can measure, up to 1,000.

@@ -1,5 +1,6 @@
 // Made-up rates, for tests that need a result with exact numbers.
-import ./outcome { LineRate, Outcome, CurveRate }
+import ./site { Chamber }
+import ./verdict { judge, CurveRate, LineRate, Verdict }
 
 pub const sound_curve = CurveRate {
   flux: 100.0,
@@ -21,9 +22,19 @@ pub const flat_line = LineRate {
   r_squared: 0.0,
   scatter_ppm: 0.2,
   start_ppm: 420.0,
-  chamber_height_cm: 100.0,
 }
 
-pub fn outcome_of(curve: CurveRate?, line: LineRate? = none, shut_at: Int = 0) -> Outcome {
-  Outcome { id: 1, chamber: 0, shut_at, opened_at: shut_at + 120, sample_count: 98, curve, line }
+const scattered_line = LineRate { ..flat_line, scatter_ppm: 5.0 }
+
+// The tallest chamber whose faint rates have to be close.
+pub const meter_tall = Chamber {
+  name: "a",
+  tube_m: 2,
+  volume_ml: 10_000,
+  area_cm2: 100,
+  lid_limit_s: 3_600,
+}
+
+pub fn verdict_on(curve: CurveRate?, line: LineRate = scattered_line) -> Verdict {
+  judge(curve, meter_tall, () => line)
 }

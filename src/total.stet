@@ -89,7 +89,7 @@ pub fn Total.carbon(self) -> F64? {
 // window.
 fn Total.plus(self, outcome: Outcome, window: Window) -> Total {
   count = Int(window.from <= outcome.shut_at < window.to)
-  flux = outcome.usable_flux() else return Total { ..self, skipped: @skipped + count }
+  flux = outcome.verdict.usable_flux() else return Total { ..self, skipped: @skipped + count }
   next = TimedFlux { at: outcome.shut_at, flux }
   var total = Total { ..self, used: @used + count, latest: next }
   if @latest is some(previous) and next.at - previous.at <= window.max_gap {
@@ -122,7 +122,7 @@ pub spec fn of_own_rates(state: State, chamber: Int, window: Window, end: Int) -
   if id > state.sampler.closure_count { return before }
   outcome = state.logbook.outcome(id) else return before
   if outcome.chamber != chamber { return before }
-  flux = outcome.usable_flux() else return before
+  flux = outcome.verdict.usable_flux() else return before
   joined(before, TimedFlux { at: outcome.shut_at, flux }, window)
 }
 

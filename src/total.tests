@@ -1,7 +1,7 @@
 import ./caller { demo_state, field, number, send, send_all }
 import ./logbook { Capacity }
-import ./outcome { LineRate, CurveRate }
-import ./rates { flat_line, outcome_of, poor_curve, sound_curve }
+import ./rates { flat_line, poor_curve, sound_curve, verdict_on }
+import ./verdict { CurveRate, LineRate }
 
 table Kind      | is_usable: Bool {
   sound         | true
@@ -13,16 +13,16 @@ table Kind      | is_usable: Bool {
 }
 
 fn result_of(kind: Kind, flux: F64, shut_at: Int) -> Outcome {
-  sound = CurveRate { ..sound_curve, flux }
-  line = LineRate { ..flat_line, flux }
-  match kind {
-    :sound => outcome_of(sound, shut_at: shut_at)
-    :leak => outcome_of(CurveRate { ..sound, loss: 40.0 }, shut_at: shut_at)
-    :faint => outcome_of(poor_curve, line, shut_at)
-    :poor => outcome_of(poor_curve, LineRate { ..line, scatter_ppm: 5.0 }, shut_at)
-    :leak_and_poor => outcome_of(CurveRate { ..poor_curve, loss: 40.0 }, shut_at: shut_at)
-    :few => outcome_of(none, shut_at: shut_at)
+  verdict = match kind {
+    :sound => verdict_on(CurveRate { ..sound_curve, flux })
+    :leak => verdict_on(CurveRate { ..sound_curve, flux, loss: 40.0 })
+    :faint => verdict_on(poor_curve, LineRate { ..flat_line, flux })
+    :poor => verdict_on(poor_curve)
+    :leak_and_poor => verdict_on(CurveRate { ..poor_curve, loss: 40.0 })
+    :few => verdict_on(none)
   }
+
+  Outcome { id: 1, chamber: 0, shut_at, opened_at: shut_at + 1, sample_count: 0, verdict }
 }
 
 type Pause = Int where 1 <= it <= 12
