@@ -5,6 +5,7 @@
 // where `slope` is the rise at the moment that the lid shut, before any loss could slow it.
 import ./calibration
 import ./noise { Noise }
+import ./series { centered, dot, mean, regress }
 import ./site { Chamber }
 
 pub const min_points = 10
@@ -26,7 +27,7 @@ const max_chance_drift = 2.0
 const miss_per_drift = 5.0
 
 // A concentration, and how long after the lid shut the chamber held it.
-pub data Point { seconds: F64, ppm: F64 }
+pub data Point { seconds: Int, ppm: F64 }
 
 // An error is one standard error, and a margin is how far gusts that the points could be hiding may
 // have taken its number. Each is infinite if the points set no bound on it.
@@ -51,7 +52,7 @@ pub fn fit_curve(points: [Point], chamber: Chamber) -> Curve? {
 
   if points.size < min_points { return none }
   rise = centered(points.map(point => point.ppm))
-  loss = best_loss(max_time_constants / points[0].seconds, loss => misfit(points, rise, loss))
+  loss = best_loss(max_time_constants / F64(points[0].seconds), loss => misfit(points, rise, loss))
   shape = centered_shape(points, loss)
   (slope, residuals) = regress(rise, shape)
 
@@ -94,7 +95,7 @@ fn Curve.doubt_from_start(self, points: [Point], expected_start: F64) -> F64 {
   // If it really began elsewhere, it was losing that excess at the rate `loss` from the outset. If
   // it didn't, the curve is bent wrongly, and strayed that far on its way back from the points. A
   // slope that goes steadily wrong over such a way ends up off by twice its average.
-  (@start - expected_start).abs() * (@loss + mean(points.map(point => 2.0 / point.seconds)))
+  (@start - expected_start).abs() * (@loss + mean(points.map(point => 2.0 / F64(point.seconds))))
 }
 
 // A straight line, for a rise that's too faint to show how it bends.
@@ -112,11 +113,11 @@ pub fn fit_line(points: [Point], chamber: Chamber) -> Line {
   require points.size >= min_points
 
   rise = centered(points.map(point => point.ppm))
-  ramp = centered(times(points))
+  ramp = centered_times(points)
   (slope, residuals) = regress(rise, ramp)
   noise = Noise(chamber, times(points), [ramp], residuals)
   Line {
-    start: mean(points.map(point => point.ppm - slope * point.seconds)),
+    start: mean(points.map(point => point.ppm - slope * F64(point.seconds))),
     slope,
     slope_error: noise.error(ramp),
     slope_margin: noise.margin(ramp),
@@ -129,18 +130,22 @@ pub fn fit_line(points: [Point], chamber: Chamber) -> Line {
 // Unlike a curve's doubt, it includes the margin. The loss flattens the line, and a gap in the
 // points can hide that from its scatter and its start.
 pub fn Line.worst_miss(self, points: [Point], loss: F64) -> F64 {
-  (share_shown, _) = regress(centered_shape(points, loss), centered(times(points)))
+  (share_shown, _) = regress(centered_shape(points, loss), centered_times(points))
   (@slope.abs() + @slope_margin) / share_shown - @slope.abs()
 }
 
-fn times(points: [Point]) -> List<F64> { points.map(point => point.seconds) }
+fn times(points: [Point]) -> List<Int> { points.map(point => point.seconds) }
+
+fn centered_times(points: [Point]) -> List<F64> {
+  centered(points.map(point => F64(point.seconds)))
+}
 
 // The rise after this long, for a slope of 1.
-fn shape_at(seconds: F64, loss: F64) -> F64 { -(-loss * seconds).expm1() / loss }
+fn shape_at(seconds: Int, loss: F64) -> F64 { -(-loss * F64(seconds)).expm1() / loss }
 
 // The derivative of `shape_at` with respect to the loss.
-fn shape_change(seconds: F64, loss: F64) -> F64 {
-  (seconds * (-loss * seconds).exp() - shape_at(seconds, loss)) / loss
+fn shape_change(seconds: Int, loss: F64) -> F64 {
+  (F64(seconds) * (-loss * F64(seconds)).exp() - shape_at(seconds, loss)) / loss
 }
 
 fn centered_shape(points: [Point], loss: F64) -> List<F64> {
@@ -179,12 +184,6 @@ fn best_loss(max_loss: F64, cost: fn(F64) -> F64) -> F64 {
   (low + high) / 2.0
 }
 
-// Returns the multiple of `shape` that's closest to `rise`, and what it leaves unexplained.
-fn regress(rise: [F64], shape: [F64]) -> (F64, List<F64>) {
-  slope = dot(rise, shape) / dot(shape, shape)
-  (slope, List.filled_by(rise.size, at => rise[at] - slope * shape[at]))
-}
-
 fn share_explained(rise: [F64], residuals: [F64]) -> F64 {
   spread = dot(rise, rise)
   if spread == 0.0 { 0.0 } else { 1.0 - dot(residuals, residuals) / spread }
@@ -201,18 +200,4 @@ fn stretch_variance(residuals: [F64]) -> F64 {
   }
 
   squares / F64(stretch_count - 3)
-}
-
-fn centered(take values: List<F64>) -> List<F64> {
-  middle = mean(values)
-  for edit value in values { value -= middle }
-  values
-}
-
-fn mean(values: [F64]) -> F64 { values.sum() / F64(values.size) }
-
-fn dot(left: [F64], right: [F64]) -> F64 {
-  var total = 0.0
-  for at in 0..left.size { total += left[at] * right[at] }
-  total
 }

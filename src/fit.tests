@@ -3,7 +3,7 @@ import random
 const chamber = Chamber { name: "a", tube_m: 2 }
 
 fn points_of(first: Int, count: Size, ppm_at: fn(F64) -> F64) -> List<Point> {
-  List.filled_by(count, i => Point { seconds: F64(first + i), ppm: ppm_at(F64(first + i)) })
+  List.filled_by(count, i => Point { seconds: first + i, ppm: ppm_at(F64(first + i)) })
 }
 
 fn fitted(points: [Point]) -> Curve { fit_curve(points, chamber) else panic("too few points") }
@@ -25,7 +25,7 @@ test "a rise that levels off gives the slope at its start, across a gap too" {
 }
 
 test "a slope is in doubt by how far from the expected start its curve begins, either way" {
-  points = [Point { seconds: 20.0, ppm: 0.0 }, Point { seconds: 100.0, ppm: 0.0 }]
+  points = [Point { seconds: 20, ppm: 0.0 }, Point { seconds: 100, ppm: 0.0 }]
   fit = Curve {
     start: 430.0,
     slope: 1.0,
@@ -53,7 +53,7 @@ test "noise alone seldom looks like drift, and a slow wave that's smaller than t
   for _ in 0..200 {
     var points = points_of(13, 400, t => 420.0 + 50.0 * (1.0 - (-0.002 * t).exp()) + rng.normal())
     by_chance += Int(fitted(points).drift > max_chance_drift)
-    for edit point in points { point.ppm += 0.9 * (point.seconds / 40.0).sin() }
+    for edit point in points { point.ppm += 0.9 * (F64(point.seconds) / 40.0).sin() }
     by_wave += Int(fitted(points).drift > max_chance_drift)
   }
 
@@ -127,7 +127,7 @@ test "however the readings are spaced, an error is never negative or NaN" (
 ) {
   var points = List<Point>(), seconds = first
   for (gap, ppb) in readings {
-    points.push(Point { seconds: F64(seconds), ppm: F64(ppb) / 1_000.0 })
+    points.push(Point { seconds, ppm: F64(ppb) / 1_000.0 })
     seconds += gap
   }
 

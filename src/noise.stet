@@ -1,6 +1,7 @@
 // Judges how far noise may have taken a fit. The analyzer's own noise is known, and so is how a
 // gust lingers in the readings. Only the wind has to be judged, from what the fit left unexplained.
 import ./calibration
+import ./series { dot }
 import ./site { Chamber }
 
 // Noise alone seldom takes a fitted number further off than this many standard errors.
@@ -19,10 +20,10 @@ pub type Noise {
 
 // The fit took a level and each of `shapes` out of the readings. The shapes have to be centered,
 // and orthogonal to each other.
-pub fn Noise.new(chamber: Chamber, times: [F64], shapes: [List<F64>], residuals: [F64]) -> Noise {
+pub fn Noise.new(chamber: Chamber, times: [Int], shapes: [List<F64>], residuals: [F64]) -> Noise {
   freedom = F64(residuals.size - 1 - shapes.size)
   var noise = Noise {
-    times: times.map(time => time.to_int() else panic("a reading's time is finite")),
+    times,
     gust_covariances: calibration.gust_covariances(chamber),
     residual_variance: residual_variance(residuals, freedom),
   }
@@ -34,7 +35,7 @@ pub fn Noise.new(chamber: Chamber, times: [F64], shapes: [List<F64>], residuals:
     - shapes.sum(shape => noise.gust_variance(shape))
   if not (gusts_shown > 0.0) { return noise }
 
-  excess = max(sum_of_squares(residuals) - analyzer_variance * freedom, 0.0)
+  excess = max(dot(residuals, residuals) - analyzer_variance * freedom, 0.0)
   noise.likely_wind = excess / gusts_shown
 
   // By chance, the analyzer and the gusts may each have been a standard deviation quieter than
@@ -55,7 +56,7 @@ pub fn Noise.margin(self, shape: [F64]) -> F64 {
 // A curve of the wrong shape can leave residuals that are more alike than any wind makes them, so
 // their own variance is the least that's allowed for.
 fn Noise.error_in_wind(self, shape: [F64], wind: F64) -> F64 {
-  squares = sum_of_squares(shape)
+  squares = dot(shape, shape)
   if not (squares > 0.0) { return F64.infinity() }
   (max(analyzer_variance + wind * @gust_variance(shape), @residual_variance) / squares).sqrt()
 }
@@ -74,18 +75,16 @@ fn Noise.gust_variance(self, shape: [F64]) -> F64 {
     total += weight * (weight * @gust_covariances[0] + 2.0 * nearby)
   }
 
-  total / sum_of_squares(shape)
+  total / dot(shape, shape)
 }
 
 // Neighboring residuals that are alike are worth less than independent ones, so their variance is
 // raised to match.
 fn residual_variance(residuals: [F64], freedom: F64) -> F64 {
-  squares = sum_of_squares(residuals)
+  squares = dot(residuals, residuals)
   if squares == 0.0 { return 0.0 }
   var products = 0.0
   for at in 1..residuals.size { products += residuals[at] * residuals[at - 1] }
   likeness = max(products / squares, 0.0)
   squares / freedom * (1.0 + likeness) / (1.0 - likeness)
 }
-
-fn sum_of_squares(values: [F64]) -> F64 { values.sum(value => value * value) }

@@ -1,6 +1,6 @@
 const short_tube = Chamber { name: "a", tube_m: 2 }
 
-fn times_from(first: Int, count: Size) -> List<F64> { List.filled_by(count, at => F64(first + at)) }
+fn times_from(first: Int, count: Size) -> List<Int> { List.filled_by(count, at => first + at) }
 
 fn ramp(count: Size) -> List<F64> { List.filled_by(count, at => F64(at) - F64(count - 1) / 2.0) }
 

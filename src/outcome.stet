@@ -47,7 +47,7 @@ pub fn assess(closure: Closure, site: Site, history: ProofOnly<List<Second>>) ->
   // Each reading is moved back to the time when the chamber held that air.
   first_arrival = closure.shut_at + chamber.delay() + calibration.analyzer_lag
   points = closure.samples.map(sample => Point {
-    seconds: F64(sample.at - first_arrival),
+    seconds: sample.at - first_arrival,
     ppm: F64(sample.ppb) / 1_000.0,
   })
 

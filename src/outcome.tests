@@ -84,7 +84,7 @@ test "a rate's numbers and their errors are converted alike" {
     drift: 1.0,
   }
 
-  points = [Point { seconds: 4.0, ppm: 430.0 }, Point { seconds: 4.0, ppm: 425.0 }]
+  points = [Point { seconds: 4, ppm: 430.0 }, Point { seconds: 4, ppm: 425.0 }]
   expect to_curve_rate(found, points, 0.5) == CurveRate {
     flux: 6.0,
     flux_error: 0.5,
@@ -317,7 +317,7 @@ test "a line's flux and its error are converted alike" {
     r_squared: 0.75,
   }
 
-  points = [Point { seconds: 20.0, ppm: 430.0 }, Point { seconds: 100.0, ppm: 425.0 }]
+  points = [Point { seconds: 20, ppm: 430.0 }, Point { seconds: 100, ppm: 425.0 }]
   expect to_line_rate(found, points, unit) == LineRate {
     flux: 4.0,
     flux_error: 0.5,
