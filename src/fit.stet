@@ -5,6 +5,7 @@
 // where `slope` is the rise at the moment that the lid shut, before any loss could slow it.
 import ./calibration
 import ./noise { Noise }
+import ./residuals { Residuals }
 import ./series { centered, dot, mean, regress }
 import ./site { Chamber }
 
@@ -15,9 +16,6 @@ const min_loss = 1e-6
 
 // A curve isn't followed back across more time constants than this, as only noise would be left.
 const max_time_constants = 5.0
-
-// The residuals are summed over this many stretches of a closure, to see if they drift.
-const stretch_count = 8
 
 // Noise alone gives more drift than this about once in a thousand closures.
 const max_chance_drift = 2.0
@@ -39,10 +37,7 @@ pub data Curve {
   loss: F64,  // per second
   loss_margin: F64,
   r_squared: F64,
-
-  // How many times larger the scatter is if it's judged by whole stretches of points.
-  // It's about 1 if the curve has the right shape.
-  drift: F64,
+  drift: F64,  // Of its residuals.
 }
 
 // The points have to be in order of time, each later than the one before and than the lid's
@@ -54,7 +49,8 @@ pub fn fit_curve(points: [Point], chamber: Chamber) -> Curve? {
   rise = centered(points.map(point => point.ppm))
   loss = best_loss(max_time_constants / F64(points[0].seconds), loss => misfit(points, rise, loss))
   shape = centered_shape(points, loss)
-  (slope, residuals) = regress(rise, shape)
+  (slope, unexplained) = regress(rise, shape)
+  residuals = Residuals { values: unexplained, fitted_count: 3 }  // The start, slope and loss.
 
   // Slope and loss can make up for each other, so each is pinned down only by the part of its
   // effect that the other can't mimic.
@@ -62,7 +58,6 @@ pub fn fit_curve(points: [Point], chamber: Chamber) -> Curve? {
   (_, slope_alone) = regress(shape, bend)
   (_, loss_alone) = regress(bend, shape)
   noise = Noise(chamber, times(points), [shape, loss_alone], residuals)
-  variance = noise.residual_variance
 
   // In a tight chamber the loss is known, which pins the slope down far better. A slope that's
   // close to that one doesn't rest on how the curve bends, which is what gusts can fake.
@@ -76,8 +71,8 @@ pub fn fit_curve(points: [Point], chamber: Chamber) -> Curve? {
     slope_margin: min(noise.margin(slope_alone), tight_margin),
     loss,
     loss_margin: noise.margin(loss_alone) / slope.abs(),
-    r_squared: share_explained(rise, residuals),
-    drift: if variance == 0.0 { 0.0 } else { (stretch_variance(residuals) / variance).sqrt() },
+    r_squared: residuals.r_squared(rise),
+    drift: residuals.drift(),
   }
 }
 
@@ -114,15 +109,16 @@ pub fn fit_line(points: [Point], chamber: Chamber) -> Line {
 
   rise = centered(points.map(point => point.ppm))
   ramp = centered_times(points)
-  (slope, residuals) = regress(rise, ramp)
+  (slope, unexplained) = regress(rise, ramp)
+  residuals = Residuals { values: unexplained, fitted_count: 2 }  // The start and slope.
   noise = Noise(chamber, times(points), [ramp], residuals)
   Line {
     start: mean(points.map(point => point.ppm - slope * F64(point.seconds))),
     slope,
     slope_error: noise.error(ramp),
     slope_margin: noise.margin(ramp),
-    scatter: (dot(residuals, residuals) / F64(points.size - 2)).sqrt(),
-    r_squared: share_explained(rise, residuals),
+    scatter: residuals.standard_deviation(),
+    r_squared: residuals.r_squared(rise),
   }
 }
 
@@ -182,22 +178,4 @@ fn best_loss(max_loss: F64, cost: fn(F64) -> F64) -> F64 {
   }
 
   (low + high) / 2.0
-}
-
-fn share_explained(rise: [F64], residuals: [F64]) -> F64 {
-  spread = dot(rise, rise)
-  if spread == 0.0 { 0.0 } else { 1.0 - dot(residuals, residuals) / spread }
-}
-
-// The residuals' variance, from the sums of long stretches. A slow drift adds up there, even if
-// it's too small to be seen from one point to the next.
-fn stretch_variance(residuals: [F64]) -> F64 {
-  var squares = 0.0
-  for at in 0..stretch_count {
-    stretch =
-      residuals[at * residuals.size / stretch_count..(at + 1) * residuals.size / stretch_count]
-    squares += stretch.sum().powi(2) / F64(stretch.size)
-  }
-
-  squares / F64(stretch_count - 3)
 }
