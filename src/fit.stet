@@ -14,6 +14,10 @@ pub const min_points = 10
 // At this loss the curve is as good as a straight line.
 const min_loss = 1e-6
 
+// Each step of the search keeps 51% of the range, so this many find the loss to within a few
+// millionths of itself. The readings' noise leaves it far less sure than that.
+const narrowing_steps = 20
+
 // A curve isn't followed back across more time constants than this, as only noise would be left.
 const max_time_constants = 5.0
 
@@ -52,28 +56,67 @@ pub fn fit_curve(points: [Point], chamber: Chamber) -> Curve? {
   (slope, unexplained) = regress(rise, shape)
   residuals = Residuals { values: unexplained, fitted_count: 3 }  // The start, slope and loss.
 
-  // Slope and loss can make up for each other, so each is pinned down only by the part of its
-  // effect that the other can't mimic.
-  bend = centered(points.map(point => shape_change(point.seconds, loss)))
-  (_, slope_alone) = regress(shape, bend)
-  (_, loss_alone) = regress(bend, shape)
+  (slope_alone, loss_alone) = separate_effects(points, shape, loss)
   noise = Noise(chamber, times(points), [shape, loss_alone], residuals)
-
-  // In a tight chamber the loss is known, which pins the slope down far better. A slope that's
-  // close to that one doesn't rest on how the curve bends, which is what gusts can fake.
-  tight_shape = centered_shape(points, calibration.soil_exchange)
-  (tight_slope, _) = regress(rise, tight_shape)
-  tight_margin = (slope - tight_slope).abs() + noise.margin(tight_shape)
   Curve {
     start: mean(points.map(point => point.ppm - slope * shape_at(point.seconds, loss))),
     slope,
     slope_error: noise.error(slope_alone),
-    slope_margin: min(noise.margin(slope_alone), tight_margin),
+    slope_margin: min(noise.margin(slope_alone), margin_if_tight(points, rise, slope, noise)),
     loss,
     loss_margin: noise.margin(loss_alone) / slope.abs(),
     r_squared: residuals.r_squared(rise),
     drift: residuals.drift(),
   }
+}
+
+// For a given loss the curve is linear in its other two numbers, so only the loss needs a search.
+fn misfit(points: [Point], rise: [F64], loss: F64) -> F64 {
+  (_, unexplained) = regress(rise, centered_shape(points, loss))
+  dot(unexplained, unexplained)
+}
+
+// Finds the best loss to within a factor of two, and then closes in on it.
+fn best_loss(max_loss: F64, cost: fn(F64) -> F64) -> F64 {
+  var rough = max_loss, least_cost = cost(max_loss), candidate = max_loss / 2.0
+  while candidate >= min_loss {
+    candidate_cost = cost(candidate)
+    if candidate_cost <= least_cost {
+      rough = candidate
+      least_cost = candidate_cost
+    }
+
+    candidate /= 2.0
+  }
+
+  var low = rough / 2.0, high = min(rough * 2.0, max_loss)
+  for _ in 0..narrowing_steps {
+    (middle, nudge) = ((low + high) / 2.0, (high - low) / 100.0)
+    if cost(middle - nudge) <= cost(middle + nudge) {
+      high = middle + nudge
+    } else {
+      low = middle - nudge
+    }
+  }
+
+  (low + high) / 2.0
+}
+
+// Slope and loss can make up for each other, so each is pinned down only by the part of its effect
+// that the other can't mimic. Returns that part for the slope, and then for the loss.
+fn separate_effects(points: [Point], shape: [F64], loss: F64) -> (List<F64>, List<F64>) {
+  bend = centered(points.map(point => shape_change(point.seconds, loss)))
+  (_, slope_alone) = regress(shape, bend)
+  (_, loss_alone) = regress(bend, shape)
+  (slope_alone, loss_alone)
+}
+
+// In a tight chamber the loss is known, which pins the slope down far better. A slope that's close
+// to that one doesn't rest on how the curve bends, which is what gusts can fake.
+fn margin_if_tight(points: [Point], rise: [F64], slope: F64, noise: Noise) -> F64 {
+  tight_shape = centered_shape(points, calibration.soil_exchange)
+  (tight_slope, _) = regress(rise, tight_shape)
+  (slope - tight_slope).abs() + noise.margin(tight_shape)
 }
 
 // How far off the slope may be, if the curve doesn't begin at `expected_start` or the points drift
@@ -146,36 +189,4 @@ fn shape_change(seconds: Int, loss: F64) -> F64 {
 
 fn centered_shape(points: [Point], loss: F64) -> List<F64> {
   centered(points.map(point => shape_at(point.seconds, loss)))
-}
-
-// For a given loss the curve is linear in its other two numbers, so only the loss needs a search.
-fn misfit(points: [Point], rise: [F64], loss: F64) -> F64 {
-  (_, residuals) = regress(rise, centered_shape(points, loss))
-  dot(residuals, residuals)
-}
-
-// Finds the best loss to within a factor of two, and then closes in on it.
-fn best_loss(max_loss: F64, cost: fn(F64) -> F64) -> F64 {
-  var rough = max_loss, least_cost = cost(max_loss), candidate = max_loss / 2.0
-  while candidate >= min_loss {
-    candidate_cost = cost(candidate)
-    if candidate_cost <= least_cost {
-      rough = candidate
-      least_cost = candidate_cost
-    }
-
-    candidate /= 2.0
-  }
-
-  var low = rough / 2.0, high = min(rough * 2.0, max_loss)
-  for _ in 0..20 {
-    (middle, nudge) = ((low + high) / 2.0, (high - low) / 100.0)
-    if cost(middle - nudge) <= cost(middle + nudge) {
-      high = middle + nudge
-    } else {
-      low = middle - nudge
-    }
-  }
-
-  (low + high) / 2.0
 }
