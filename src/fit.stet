@@ -51,18 +51,19 @@ pub fn fit_curve(points: [Point], chamber: Chamber) -> Curve? {
 
   if points.size < min_points { return none }
   rise = centered(points.map(point => point.ppm))
-  loss = best_loss(max_time_constants / F64(points[0].seconds), loss => misfit(points, rise, loss))
-  shape = centered_shape(points, loss)
+  elapsed = elapsed_seconds(points)
+  loss = best_loss(max_time_constants / elapsed[0], loss => misfit(elapsed, rise, loss))
+  shape = centered_shape(elapsed, loss)
   (slope, unexplained) = regress(rise, shape)
   residuals = Residuals { values: unexplained, fitted_count: 3 }  // The start, slope and loss.
 
-  (slope_alone, loss_alone) = separate_effects(points, shape, loss)
+  (slope_alone, loss_alone) = separate_effects(elapsed, shape, loss)
   noise = Noise(chamber, times(points), [shape, loss_alone], residuals)
   Curve {
-    start: mean(points.map(point => point.ppm - slope * shape_at(point.seconds, loss))),
+    start: mean(points.map(point => point.ppm - slope * shape_at(F64(point.seconds), loss))),
     slope,
     slope_error: noise.error(slope_alone),
-    slope_margin: min(noise.margin(slope_alone), margin_if_tight(points, rise, slope, noise)),
+    slope_margin: min(noise.margin(slope_alone), margin_if_tight(elapsed, rise, slope, noise)),
     loss,
     loss_margin: noise.margin(loss_alone) / slope.abs(),
     r_squared: residuals.r_squared(rise),
@@ -71,8 +72,8 @@ pub fn fit_curve(points: [Point], chamber: Chamber) -> Curve? {
 }
 
 // For a given loss the curve is linear in its other two numbers, so only the loss needs a search.
-fn misfit(points: [Point], rise: [F64], loss: F64) -> F64 {
-  (_, unexplained) = regress(rise, centered_shape(points, loss))
+fn misfit(elapsed: [F64], rise: [F64], loss: F64) -> F64 {
+  (_, unexplained) = regress(rise, centered_shape(elapsed, loss))
   dot(unexplained, unexplained)
 }
 
@@ -104,8 +105,8 @@ fn best_loss(max_loss: F64, cost: fn(F64) -> F64) -> F64 {
 
 // Slope and loss can make up for each other, so each is pinned down only by the part of its effect
 // that the other can't mimic. Returns that part for the slope, and then for the loss.
-fn separate_effects(points: [Point], shape: [F64], loss: F64) -> (List<F64>, List<F64>) {
-  bend = centered(points.map(point => shape_change(point.seconds, loss)))
+fn separate_effects(elapsed: [F64], shape: [F64], loss: F64) -> (List<F64>, List<F64>) {
+  bend = centered(elapsed.map(seconds => shape_change(seconds, loss)))
   (_, slope_alone) = regress(shape, bend)
   (_, loss_alone) = regress(bend, shape)
   (slope_alone, loss_alone)
@@ -113,8 +114,8 @@ fn separate_effects(points: [Point], shape: [F64], loss: F64) -> (List<F64>, Lis
 
 // In a tight chamber the loss is known, which pins the slope down far better. A slope that's close
 // to that one doesn't rest on how the curve bends, which is what gusts can fake.
-fn margin_if_tight(points: [Point], rise: [F64], slope: F64, noise: Noise) -> F64 {
-  tight_shape = centered_shape(points, calibration.soil_exchange)
+fn margin_if_tight(elapsed: [F64], rise: [F64], slope: F64, noise: Noise) -> F64 {
+  tight_shape = centered_shape(elapsed, calibration.soil_exchange)
   (tight_slope, _) = regress(rise, tight_shape)
   (slope - tight_slope).abs() + noise.margin(tight_shape)
 }
@@ -151,7 +152,7 @@ pub fn fit_line(points: [Point], chamber: Chamber) -> Line {
   require points.size >= min_points
 
   rise = centered(points.map(point => point.ppm))
-  ramp = centered_times(points)
+  ramp = centered(elapsed_seconds(points))
   (slope, unexplained) = regress(rise, ramp)
   residuals = Residuals { values: unexplained, fitted_count: 2 }  // The start and slope.
   noise = Noise(chamber, times(points), [ramp], residuals)
@@ -169,24 +170,24 @@ pub fn fit_line(points: [Point], chamber: Chamber) -> Line {
 // Unlike a curve's doubt, it includes the margin. The loss flattens the line, and a gap in the
 // points can hide that from its scatter and its start.
 pub fn Line.worst_miss(self, points: [Point], loss: F64) -> F64 {
-  (share_shown, _) = regress(centered_shape(points, loss), centered_times(points))
+  elapsed = elapsed_seconds(points)
+  (share_shown, _) = regress(centered_shape(elapsed, loss), centered(elapsed))
   (@slope.abs() + @slope_margin) / share_shown - @slope.abs()
 }
 
 fn times(points: [Point]) -> List<Int> { points.map(point => point.seconds) }
 
-fn centered_times(points: [Point]) -> List<F64> {
-  centered(points.map(point => F64(point.seconds)))
-}
+// The same times as floats. Converting them at each step of the search would slow a fit down.
+fn elapsed_seconds(points: [Point]) -> List<F64> { points.map(point => F64(point.seconds)) }
 
 // The rise after this long, for a slope of 1.
-fn shape_at(seconds: Int, loss: F64) -> F64 { -(-loss * F64(seconds)).expm1() / loss }
+fn shape_at(seconds: F64, loss: F64) -> F64 { -(-loss * seconds).expm1() / loss }
 
 // The derivative of `shape_at` with respect to the loss.
-fn shape_change(seconds: Int, loss: F64) -> F64 {
-  (F64(seconds) * (-loss * F64(seconds)).exp() - shape_at(seconds, loss)) / loss
+fn shape_change(seconds: F64, loss: F64) -> F64 {
+  (seconds * (-loss * seconds).exp() - shape_at(seconds, loss)) / loss
 }
 
-fn centered_shape(points: [Point], loss: F64) -> List<F64> {
-  centered(points.map(point => shape_at(point.seconds, loss)))
+fn centered_shape(elapsed: [F64], loss: F64) -> List<F64> {
+  centered(elapsed.map(seconds => shape_at(seconds, loss)))
 }
