@@ -6,8 +6,12 @@ The closures are random, as in trust.py. The seeds are fixed. For a longer searc
 import collections
 import random
 
-import trust
 from client import Caller, fields, serve
+from closures import (CLOSURES_PER_SITE, PRELUDES, SITES, measure, random_site, seen_at_ends,
+                      seen_in_turns, seen_late, seen_whole, seen_with_gap)
+from misses import check_misses
+
+VIEWINGS = [seen_whole, seen_late, seen_with_gap, seen_in_turns, seen_at_ends]
 
 
 def faint_tight_plot(rng):
@@ -15,30 +19,21 @@ def faint_tight_plot(rng):
     return round(rng.uniform(-1.7, 1.7), 3), 0, rng.choice([0, 0, rng.uniform(0, 0.7)])
 
 
-def seen_at_ends(rng, seconds):
-    first, last = (min(rng.randint(20, 150), seconds // 3) for _ in range(2))
-    return ["VALVE plot OPEN", f"ADVANCE {first}", "PUMP OFF", f"ADVANCE {seconds - first - last}",
-            "PUMP ON"]
-
-
-PRELUDES = [trust.cleared_line, trust.hot_neighbor, trust.earlier_closure]
-VIEWINGS = [trust.seen_whole, trust.seen_late, trust.seen_with_gap, trust.seen_in_turns, seen_at_ends]
-
 faint, misses = collections.Counter(), []
-for seed in range(trust.SITES):
+for seed in range(SITES):
     rng = random.Random(seed)
-    with serve(trust.random_site(rng, common_height=100), speed=0):
+    with serve(random_site(rng, common_height=100), speed=0):
         caller = Caller()
-        for _ in range(trust.CLOSURES_PER_SITE):
+        for _ in range(CLOSURES_PER_SITE):
             viewing = rng.choice(VIEWINGS)
-            flux, line = trust.measure(caller, rng, rng.choice(PRELUDES), viewing, faint_tight_plot)
+            flux, line = measure(caller, rng, rng.choice(PRELUDES), viewing, faint_tight_plot)
             if fields(line)["flags"] == "faint":
                 faint[viewing.__name__] += 1
                 miss = abs(float(fields(line)["flux"]) - flux)
                 misses.append((miss, f"seed {seed}, {viewing.__name__}, true flux {flux}: {line}"))
 
 print(f"faint rates: {dict(faint)}, of which the worst is {max(misses)}")
-trust.check(misses, off_by=0.1)
+check_misses(misses, off_by=0.1)
 
 # Calling nothing faint would pass that.
-assert all(faint[viewing.__name__] > trust.SITES for viewing in VIEWINGS)
+assert all(faint[viewing.__name__] > SITES for viewing in VIEWINGS)

@@ -11,8 +11,8 @@ import random
 import statistics
 
 from client import Caller, serve
-from repeats import count_leaks, count_misses, count_past_error
-from trust import random_chamber, spread
+from closures import random_chamber, spread
+from misses import count_leaks, count_misses, count_past_error
 
 SETUPS = int(os.environ.get("SETUPS", 40))
 REPEATS = 500
@@ -32,7 +32,7 @@ def with_gap(seconds, first, last):
             f"ADVANCE {seconds - first - last}", "PUMP ON", f"ADVANCE {last}", AIRING]
 
 
-def seen_at_ends(rng, delay):
+def long_with_gap(rng, delay):
     """The first sample comes 15 s after the tube's delay. A large rise is slow to clear the line."""
     first = delay + 14 + int(spread(rng, 1, 20))
     return with_gap(int(spread(rng, 200, 1500)), first, last=rng.randint(47, 75))
@@ -44,7 +44,7 @@ def glimpsed_at_ends(rng, delay):
     return with_gap(rng.randint(250, 700), first, last=rng.randint(34, 40))
 
 
-def earlier_closure(rng, delay):
+def mostly_missed_closure(rng, delay):
     """The lid stays open after it for as short a time as it may. The analyzer misses most of it."""
     seconds = int(spread(rng, 200, 1500))
     return ["PUMP OFF", f"LID plot CLOSE {seconds}", f"ADVANCE {seconds - delay - 20}", "PUMP ON",
@@ -74,7 +74,7 @@ def share_lost(closure):
     return 1 + math.expm1(-loss) / loss
 
 
-def check(name, counts, most_in_one, most_in_all):
+def check_counts(name, counts, most_in_one, most_in_all):
     print(f"{name}: {sum(counts)} in {len(counts) * REPEATS}, and at most {max(counts)} in one setup")
     assert max(counts) <= most_in_one * REPEATS, f"seed {counts.index(max(counts))}"
     assert sum(counts) <= most_in_all * REPEATS * len(counts)
@@ -82,19 +82,19 @@ def check(name, counts, most_in_one, most_in_all):
 
 def rates_are_close_or_poor():
     misses, usable = [], 0
-    for caller, rng, delay, closure in setups(12, [short_and_whole, seen_at_ends]):
+    for caller, rng, delay, closure in setups(12, [short_and_whole, long_with_gap]):
         caller.ask(f"PLOT plot WIND {spread(rng, 0.2, 4)}")
         flux = min(typical_miss(caller, closure, 10) / rng.uniform(0.025, 0.06), 100)
         caller.ask(f"PLOT plot FLUX {flux:.3f}")
         if rng.random() < 2 / 3:
-            results = caller.repeat(earlier_closure(rng, delay) + closure, REPEATS)[1::2]
+            results = caller.repeat(mostly_missed_closure(rng, delay) + closure, REPEATS)[1::2]
         else:
             results = caller.repeat(closure, REPEATS)
         curves = [result for result in results if result["flags"] != "faint"]
         misses.append(count_misses(curves, flux, flux / 10))
         usable += sum(result["flags"] == "-" for result in results)
 
-    check("usable and over 10% off", misses, most_in_one=1 / 500, most_in_all=1 / 10_000)
+    check_counts("usable and over 10% off", misses, most_in_one=1 / 500, most_in_all=1 / 10_000)
 
     # Flagging everything would pass that.
     print(f"{usable} had no flag")
@@ -103,7 +103,7 @@ def rates_are_close_or_poor():
 
 def faint_rates_are_close_or_poor():
     misses, faint = [], 0
-    for caller, rng, delay, closure in setups(100, [glimpsed_at_ends, glimpsed_at_ends, seen_at_ends]):
+    for caller, rng, delay, closure in setups(100, [glimpsed_at_ends, glimpsed_at_ends, long_with_gap]):
         caller.ask(f"PLOT plot WIND {spread(rng, 0.3, 1.2)}")
 
         # The soil's own loss flattens a line, so its miss grows with the flux.
@@ -113,14 +113,14 @@ def faint_rates_are_close_or_poor():
         misses.append(count_misses(lines, flux, 0.1))
         faint += len(lines)
 
-    check("faint and over 0.1 off", misses, most_in_one=1 / 500, most_in_all=1 / 10_000)
+    check_counts("faint and over 0.1 off", misses, most_in_one=1 / 500, most_in_all=1 / 10_000)
     print(f"{faint} were faint")
     assert faint > SETUPS * REPEATS / 100
 
 
 def leaks_and_errors_are_honest():
     leaks, past_error, sizes = [], [], []
-    for caller, rng, delay, closure in setups(12, [short_and_whole, short_and_whole, seen_at_ends]):
+    for caller, rng, delay, closure in setups(12, [short_and_whole, short_and_whole, long_with_gap]):
         flux = round(spread(rng, 2, 10), 3)
         caller.ask_all([f"PLOT plot WIND {spread(rng, 0.2, 10)}", f"PLOT plot FLUX {flux}"])
         results = caller.repeat(closure, REPEATS)
@@ -132,8 +132,8 @@ def leaks_and_errors_are_honest():
         sizes += [abs(float(result["flux"]) - flux) / float(result["error"])
                   for result in curves if result["error"] != "-"]
 
-    check("called leaky", leaks, most_in_one=1 / 100, most_in_all=1 / 700)
-    check("over three errors off", past_error, most_in_one=1 / 20, most_in_all=1 / 100)
+    check_counts("called leaky", leaks, most_in_one=1 / 100, most_in_all=1 / 700)
+    check_counts("over three errors off", past_error, most_in_one=1 / 20, most_in_all=1 / 100)
 
     # Huge errors would pass that. Half of all misses are under 0.67 of a true standard error.
     print(f"half were under {statistics.median(sizes):.2f} errors off")

@@ -1,6 +1,7 @@
 #!/usr/bin/env python3
 """Repeats closures that mild gusts can mislead, thousands of times each, and counts the misses."""
 from client import Caller, serve
+from misses import count_leaks, count_misses, count_past_error
 
 BUILT_IN = [{"name": f"p{n + 1}", "tube_m": tube_m}
             for n, tube_m in enumerate([10, 20, 30, 40, 50, 60, 80, 100])]
@@ -11,22 +12,6 @@ def results_of(setup, requests, times, chambers=BUILT_IN):
         caller = Caller()
         caller.ask_all(setup)
         return caller.repeat(requests, times)
-
-
-def count_misses(results, flux, tolerance):
-    """Counts the usable rates that are further than `tolerance` from the truth."""
-    return sum(result["flags"] in ("-", "leak", "faint")
-               and abs(float(result["flux"]) - flux) > tolerance for result in results)
-
-
-def count_leaks(results):
-    return sum("leak" in result["flags"] for result in results)
-
-
-def count_past_error(results, flux):
-    """Counts the rates that are more than three times their own error from the truth."""
-    return sum(result["error"] != "-" and abs(float(result["flux"]) - flux) > 3 * float(result["error"])
-               for result in results)
 
 
 def short_after_long():
@@ -41,7 +26,7 @@ def short_after_long():
         assert misses <= 5
 
 
-def seen_at_ends():
+def curve_seen_at_ends():
     closure = ["LID p1 CLOSE 300", "ADVANCE 20", "VALVE p2 OPEN", "ADVANCE 235", "VALVE p1 OPEN",
                "ADVANCE 445"]
     results = results_of(["ADVANCE 560", "PLOT p1 FLUX 5", "PLOT p1 WIND 2"], closure, 5000)
@@ -87,7 +72,7 @@ def good_closures():
 
 if __name__ == "__main__":
     short_after_long()
-    seen_at_ends()
+    curve_seen_at_ends()
     faint_seen_at_ends()
     short_and_tight()
     good_closures()
