@@ -10,9 +10,12 @@ PORT = int(os.environ["PORT"])
 
 @contextlib.contextmanager
 def serve(site, speed):
-    with open("site.json", "w") as file:
-        json.dump(site, file)
-    options = ["--listen", f"127.0.0.1:{PORT}", "--site", "site.json", "--speed", str(speed)]
+    """With None for a site, the server plays its built-in one."""
+    options = ["--listen", f"127.0.0.1:{PORT}", "--speed", str(speed)]
+    if site is not None:
+        with open("site.json", "w") as file:
+            json.dump(site, file)
+        options += ["--site", "site.json"]
     process = subprocess.Popen([os.environ["PROGRAM"], *options], stdout=subprocess.PIPE)
     try:
         assert process.stdout.readline().startswith(b"listening")

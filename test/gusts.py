@@ -5,6 +5,7 @@ Closures that are drawn at random are nearly all plainly good or plainly poor. S
 first, and its flux is then set where noise takes many of its rates just too far. The plots are steady
 and the chambers are tight. The seeds are fixed. For a longer search, set SETUPS.
 """
+import collections
 import math
 import os
 import random
@@ -18,18 +19,21 @@ SETUPS = int(os.environ.get("SETUPS", 40))
 REPEATS = 500
 AIRING = "ADVANCE 400"
 
+# How long a lid is shut, and the requests that make that closure.
+Closure = collections.namedtuple("Closure", ["seconds", "requests"])
 
-# Each of these returns the requests for one closure.
+
+# Each of these returns a Closure.
 
 
 def short_and_whole(rng, delay):
     seconds = int(spread(rng, 32, 150))
-    return [f"LID plot CLOSE {seconds}", f"ADVANCE {seconds}", AIRING]
+    return Closure(seconds, [f"LID plot CLOSE {seconds}", f"ADVANCE {seconds}", AIRING])
 
 
 def with_gap(seconds, first, last):
-    return [f"LID plot CLOSE {seconds}", f"ADVANCE {first}", "PUMP OFF",
-            f"ADVANCE {seconds - first - last}", "PUMP ON", f"ADVANCE {last}", AIRING]
+    return Closure(seconds, [f"LID plot CLOSE {seconds}", f"ADVANCE {first}", "PUMP OFF",
+                             f"ADVANCE {seconds - first - last}", "PUMP ON", f"ADVANCE {last}", AIRING])
 
 
 def long_with_gap(rng, delay):
@@ -47,12 +51,12 @@ def glimpsed_at_ends(rng, delay):
 def mostly_missed_closure(rng, delay):
     """The lid stays open after it for as short a time as it may. The analyzer misses most of it."""
     seconds = int(spread(rng, 200, 1500))
-    return ["PUMP OFF", f"LID plot CLOSE {seconds}", f"ADVANCE {seconds - delay - 20}", "PUMP ON",
-            f"ADVANCE {delay + 20 + max(30, delay - 7)}"]
+    return Closure(seconds, ["PUMP OFF", f"LID plot CLOSE {seconds}", f"ADVANCE {seconds - delay - 20}",
+                             "PUMP ON", f"ADVANCE {delay + 20 + max(30, delay - 7)}"])
 
 
 def setups(chamber_height, viewings):
-    """Yields a caller on a fresh server, the setup's random numbers and its closure's requests."""
+    """Yields a caller on a fresh server, and the setup's random numbers, tube delay and closure."""
     for seed in range(SETUPS):
         rng = random.Random(seed)
         chamber = random_chamber(rng, "plot", chamber_height)
@@ -65,12 +69,13 @@ def setups(chamber_height, viewings):
 
 def typical_miss(caller, closure, flux):
     caller.ask(f"PLOT plot FLUX {flux}")
-    return statistics.pstdev((float(result["flux"]) for result in caller.repeat(closure, 30)), flux)
+    results = caller.repeat(closure.requests, 30)
+    return statistics.pstdev((float(result["flux"]) for result in results), flux)
 
 
-def share_lost(closure):
-    """How much of a tight chamber's rise the soil takes back during this closure."""
-    loss = 0.0003 * int(closure[0].split()[-1])
+def share_lost(seconds):
+    """How much of a tight chamber's rise the soil takes back during a closure of this length."""
+    loss = 0.0003 * seconds
     return 1 + math.expm1(-loss) / loss
 
 
@@ -87,9 +92,10 @@ def rates_are_close_or_poor():
         flux = min(typical_miss(caller, closure, 10) / rng.uniform(0.025, 0.06), 100)
         caller.ask(f"PLOT plot FLUX {flux:.3f}")
         if rng.random() < 2 / 3:
-            results = caller.repeat(mostly_missed_closure(rng, delay) + closure, REPEATS)[1::2]
+            earlier = mostly_missed_closure(rng, delay)
+            results = caller.repeat(earlier.requests + closure.requests, REPEATS)[1::2]
         else:
-            results = caller.repeat(closure, REPEATS)
+            results = caller.repeat(closure.requests, REPEATS)
         curves = [result for result in results if result["flags"] != "faint"]
         misses.append(count_misses(curves, flux, flux / 10))
         usable += sum(result["flags"] == "-" for result in results)
@@ -107,9 +113,10 @@ def faint_rates_are_close_or_poor():
         caller.ask(f"PLOT plot WIND {spread(rng, 0.3, 1.2)}")
 
         # The soil's own loss flattens a line, so its miss grows with the flux.
-        flux = rng.choice([1, -1]) * min(rng.uniform(0.06, 0.09) / share_lost(closure), 1.05)
+        flux = rng.choice([1, -1]) * min(rng.uniform(0.06, 0.09) / share_lost(closure.seconds), 1.05)
         caller.ask(f"PLOT plot FLUX {flux:.3f}")
-        lines = [result for result in caller.repeat(closure, REPEATS) if result["flags"] == "faint"]
+        results = caller.repeat(closure.requests, REPEATS)
+        lines = [result for result in results if result["flags"] == "faint"]
         misses.append(count_misses(lines, flux, 0.1))
         faint += len(lines)
 
@@ -123,7 +130,7 @@ def leaks_and_errors_are_honest():
     for caller, rng, delay, closure in setups(12, [short_and_whole, short_and_whole, long_with_gap]):
         flux = round(spread(rng, 2, 10), 3)
         caller.ask_all([f"PLOT plot WIND {spread(rng, 0.2, 10)}", f"PLOT plot FLUX {flux}"])
-        results = caller.repeat(closure, REPEATS)
+        results = caller.repeat(closure.requests, REPEATS)
         leaks.append(count_leaks(results))
 
         # A line's error leaves out what the soil took from it.

@@ -3,23 +3,21 @@
 from client import Caller, serve
 from misses import count_leaks, count_misses, count_past_error
 
-BUILT_IN = [{"name": f"p{n + 1}", "tube_m": tube_m}
-            for n, tube_m in enumerate([10, 20, 30, 40, 50, 60, 80, 100])]
 
-
-def results_of(setup, requests, times, chambers=BUILT_IN):
-    with serve({"chambers": chambers}, speed=0):
+def results_of(setup, requests, times, site=None):
+    with serve(site, speed=0):
         caller = Caller()
         caller.ask_all(setup)
         return caller.repeat(requests, times)
 
 
 def short_after_long():
-    wide = [{"name": "a", "tube_m": 6, "volume_ml": 25000, "area_cm2": 1000, "lid_limit_s": 3600}]
-    for chambers, name, flux, long, short in [(BUILT_IN, "p1", 15, 300, 45), (wide, "a", 2, 2400, 180),
-                                              (BUILT_IN, "p4", 20, 300, 40)]:
+    wide = {"name": "a", "tube_m": 6, "volume_ml": 25000, "area_cm2": 1000, "lid_limit_s": 3600}
+    for site, name, flux, long, short in [(None, "p1", 15, 300, 45),
+                                          ({"chambers": [wide]}, "a", 2, 2400, 180),
+                                          (None, "p4", 20, 300, 40)]:
         pair = [f"ROUND {name} {long}", f"ROUND {name} {short}", f"ADVANCE {long + short + 500}"]
-        results = results_of([f"PLOT {name} FLUX {flux}", f"PLOT {name} WIND 1"], pair, 5000, chambers)
+        results = results_of([f"PLOT {name} FLUX {flux}", f"PLOT {name} WIND 1"], pair, 5000, site)
         assert len(results) == 10_000
         misses = count_misses(results[1::2], flux, flux / 10)
         print(f"{long} s and then {short} s on {name}: {misses} misses")
@@ -37,9 +35,10 @@ def curve_seen_at_ends():
 
 
 def faint_seen_at_ends():
-    tall = [{"name": "a", "tube_m": 100, "volume_ml": 100000, "area_cm2": 1000, "lid_limit_s": 600}]
+    tall = {"name": "a", "tube_m": 100, "volume_ml": 100000, "area_cm2": 1000, "lid_limit_s": 600}
     closure = ["LID a CLOSE 450", "ADVANCE 71", "PUMP OFF", "ADVANCE 342", "PUMP ON", "ADVANCE 437"]
-    results = results_of(["ADVANCE 930", "PLOT a FLUX 0.95", "PLOT a WIND 1"], closure, 5000, tall)
+    setup = ["ADVANCE 930", "PLOT a FLUX 0.95", "PLOT a WIND 1"]
+    results = results_of(setup, closure, 5000, {"chambers": [tall]})
     assert [result["samples"] for result in results] == ["17"] * 5000
     misses = count_misses(results, 0.95, 0.1)
     print(f"faint and seen at its ends: {misses} misses")
