@@ -31,8 +31,8 @@ shut lid is outside those two, as is a rare miss from noise.
 - Stopping the pump, even for a second, starts the clearing time again.
 - A round that's longer than the limit of any of its lids is refused, as is a round or a total that
   names a chamber twice.
-- One round runs at a time. The one that has been due longest goes first, or in a tie the one that was
-  scheduled first. It waits for closures in progress, and no lid may be shut by hand while it's due.
+- The round that has been due longest goes first, or in a tie the one that was scheduled first. It
+  waits for closures in progress, and no lid may be shut by hand while a round is due.
 - While a round runs, callers can't work the valves or the pump. Anyone may always open a lid, and
   the round then moves on.
 - A round starts the pump if it has to, and leaves it drawing from the last chamber.

@@ -26,6 +26,28 @@ test "the chambers are listed with their delays" {
 
 test "the session in README.md gives the replies that it shows" {
   with_server(() => {
+    expect send("a", "PLOT p2 LEAK 40\nPLOT p3 WIND 20\nPLOT p4 FLUX 0.3") == "OK\nOK\nOK"
+    expect send("a", "ROUND p1,p2,p3,p4 120 EVERY 3600\nADVANCE 900") == "OK 1\nOK 900"
+    expect send("a", "RESULTS") == """
+      OK 4
+      1 p1 shut=25 opened=145 samples=101 flux=1.991 error=0.018 loss=1.4 r2=0.9998 flags=-
+      2 p2 shut=176 opened=296 samples=98 flux=2.459 error=0.026 loss=40.4 r2=0.9996 flags=leak
+      3 p3 shut=334 opened=454 samples=98 flux=3.835 error=1.915 loss=24.3 r2=0.8838 flags=poor
+      4 p4 shut=502 opened=622 samples=98 flux=0.297 error=0.006 loss=- r2=0.9818 flags=faint
+      """
+    expect send("a", "PLOT p3 WIND 0\nADVANCE 85500") == "OK\nOK 86400"
+    expect send("a", "TOTAL p1,p2,p3,p4") == """
+      OK 4
+      p1 used=24 skipped=0 covered=82800 mean=1.998485 carbon=1.987515
+      p2 used=24 skipped=0 covered=82800 mean=2.505232 carbon=2.491480
+      p3 used=23 skipped=1 covered=79200 mean=3.006839 carbon=2.860319
+      p4 used=24 skipped=0 covered=82800 mean=0.295101 carbon=0.293481
+      """
+  })
+}
+
+test "a caller can watch a round as it runs, and then read its results" {
+  with_server(() => {
     expect send("a", "PLOT p2 LEAK 40\nPLOT p3 WIND 20\nROUND p1,p2,p3,p8 120\nADVANCE 100")
       == "OK\nOK\nOK 1\nOK 100"
     expect send("a", "STATUS") == "OK time=100 valve=p1 pump=on air=clear ppm=445.844 round=1"
